@@ -1,4 +1,4 @@
-// spelling --listen HOST:PORT
+// spelling --listen HOST:PORT --vocabulary FILE
 //
 // A UDP server that suggests better spellings for search phrases. README.md has the protocol.
 import cli
@@ -7,9 +7,17 @@ import net
 import serving
 import tasks
 import ./protocol
+import ./vocabulary { Vocabulary }
 
 data Options is cli.Cli {
-  listen: net.Address,  // where requests arrive, which should be on a private network
+  listen: net.Address,   // where requests arrive, which should be on a private network
+  vocabulary: cli.File,  // lines of `WORD COUNT` and `WORD WORD COUNT`
+}
+
+fn load(options: Options) -> Vocabulary {
+  loaded = vocabulary.parse(io.read_text(options.vocabulary.path()))
+  Log.line("read {loaded.entries.size} words, and skipped {loaded.skipped_lines} lines")
+  loaded
 }
 
 data Datagram { sender: net.Peer, bytes: List<u8> }
@@ -47,6 +55,13 @@ fn serve(socket: net.Socket) -> Bool {
 
 fn main() -> u8 {
   options = cli.read<Options>("spelling") catch e { return cli.report(e) }
+  _vocabulary = load(options) catch e {
+    return match e {
+      io.Error(reason) => io.report(2, "spelling: {reason}")
+      vocabulary.FileError(reason) => io.report(2, "spelling: in the vocabulary, {reason}")
+    }
+  }
+
   _serving = serving.begin()
   socket = net.listen_udp(options.listen.host, options.listen.port) catch e {
     return io.report(1, "spelling: {e}")

@@ -1,10 +1,17 @@
 // These tests run the real main on a simulated network and clock.
-import server/scenarios { checkpoint, send_sigterm, udp_connect_to, write_bytes }
+import server/scenarios { checkpoint, run_command, send_sigterm, udp_connect_to, write_bytes }
 
 with scenarios
 
+const counts = "the 9000\nred 500\nshoes 300\nshows 400\nlaptop 200\nred shoes 100\n"
+
 fn with_server(scenario: fn()) {
-  scenarios.run(main, settings: ["--listen", "127.0.0.1:8090"], scenario)
+  scenarios.run(
+    main,
+    settings: ["--listen", "127.0.0.1:8090", "--vocabulary", "counts.txt"],
+    files: [("counts.txt", counts)],
+    scenario,
+  )
 }
 
 // Sends a datagram, and returns the reply, which is empty if none came.
@@ -47,5 +54,14 @@ test "the server stops cleanly when it's told to" {
     since = checkpoint()
     send_sigterm()
     expect since.exit_codes() == [0]
+  })
+}
+
+test "the server doesn't start without a good vocabulary" {
+  scenarios.run(main, autostart: false, files: [("bad.txt", "red 5\nshoes\n")], () => {
+    bad = run_command("--listen 127.0.0.1:8090 --vocabulary bad.txt")
+    expect bad.exit_code == 2 and bad.stderr.contains("in the vocabulary, line 2 should be")
+    missing = run_command("--listen 127.0.0.1:8090 --vocabulary missing.txt")
+    expect missing.exit_code == 2 and missing.stderr.contains("missing.txt")
   })
 }

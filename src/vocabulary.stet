@@ -1,0 +1,114 @@
+// The operator's words, and how likely each one is by itself and after another.
+//
+// Likelihoods are kept as costs, which are whole numbers so that sums and ties are exact. Each 100
+// means ten times less likely.
+import ./words
+
+// A word's place in alphabetical order, so nothing depends on the order of the file's lines.
+pub type WordId = distinct Int
+
+type Count = Int where 1 <= it <= 1_000_000_000_000_000_000
+
+pub data Entry {
+  spelling: Text,
+  cost: Int,       // by itself
+  best_cost: Int,  // after the word that suits it best
+}
+
+pub type Vocabulary {
+  pub readonly entries: List<Entry>,
+  pub readonly ids: Map<Text, WordId>,
+  pair_costs: Map<(WordId, WordId), Int>,
+  pub readonly rarest_cost: Int,
+  pub readonly skipped_lines: Int,
+}
+
+pub type FileError = bad_line(Int) | no_words
+
+FileError is Shown {
+  fn text(self) -> LogLine {
+    match self {
+      :bad_line(number) => "line {number} should be one or two words and a count from 1 to 10^18"
+      :no_words => "it has no words"
+    }
+  }
+}
+
+// The lines of a file. A word or a pair may be on several.
+data Lines { singles: List<(Text, Count)> = [], pairs: List<(Text, Text, Count)> = [] }
+
+fn parse_count(digits: Str) -> Count? { Count.of(try digits.parse_digits(10)) }
+
+fn parse_lines(file: Str) -> Lines {
+  var lines = Lines {}
+  for index, line in file.trim_prefix("\u{feff}").lines() {
+    fields = line.words().list()
+    count = parse_count(fields.last() else continue) else fail FileError.bad_line(index + 1)
+    match fields {
+      [word, _] => lines.singles.push((words.normalize(word), count))
+      [first, second, _] =>
+        lines.pairs.push((words.normalize(first), words.normalize(second), count))
+      else => fail FileError.bad_line(index + 1)
+    }
+  }
+
+  lines
+}
+
+fn cost_of_share(part: i128, whole: i128) -> Int {
+  (100.0 * (F64(whole) / F64(part)).log10()).round().to_int() else panic("a count is at least 1")
+}
+
+// Reads a file whose lines are `WORD COUNT` or `WORD WORD COUNT`. Counts taken from real text have
+// entries such as "mp3" and "<s>", so those are skipped, as is a pair whose words aren't both
+// listed.
+pub fn parse(file: Str) -> Vocabulary {
+  lines = parse_lines(file)
+  var counts = Map<Text, i128>(), total = i128(0), skipped_lines = 0
+  for (word, count) in lines.singles {
+    if words.is_one_word(word) {
+      counts.get_or_insert(word, 0) += i128(count)
+      total += i128(count)
+    } else {
+      skipped_lines += 1
+    }
+  }
+
+  var entries = List<Entry>(), ids = Map<Text, WordId>()
+  for spelling in counts.keys().sorted() {
+    cost = cost_of_share(counts[spelling], total)
+    ids[spelling] = WordId(entries.size)
+    entries.push(Entry { spelling, cost, best_cost: cost })
+  }
+
+  rarest_cost = entries.map(entry => entry.cost).max() else fail FileError.no_words
+
+  var pair_counts = Map<(WordId, WordId), i128>(), followers = List.filled(entries.size, i128(0))
+  for (first, second, count) in lines.pairs {
+    if ids.get(first) is some(before) and ids.get(second) is some(after) {
+      pair_counts.get_or_insert((before, after), 0) += i128(count)
+      followers[Int(before)] += i128(count)
+    } else {
+      skipped_lines += 1
+    }
+  }
+
+  var pair_costs = Map<(WordId, WordId), Int>()
+  for (before, after), count in pair_counts {
+    // The pairs may have been counted in more text than the words were.
+    uses = max(counts[entries[Int(before)].spelling], followers[Int(before)])
+    cost = cost_of_share(count, uses)
+    edit entry = entries[Int(after)]
+    if cost < entry.cost { pair_costs[(before, after)] = cost }
+    entry.best_cost = min(entry.best_cost, cost)
+  }
+
+  Vocabulary { entries, ids, pair_costs, rarest_cost, skipped_lines }
+}
+
+pub fn Vocabulary.entry(self, word: WordId) -> read Entry { @entries[Int(word)] }
+
+// A listed pair can only make its second word cheaper.
+pub fn Vocabulary.cost_after(self, before: WordId, word: WordId) -> Int {
+  @pair_costs.get((before, word)) else @entry(word).cost
+}
