@@ -13,7 +13,7 @@ pub fn normalize(word: Str) -> Text {
   unicode.nfc(unicode.lower(word)).replace("’", "'")
 }
 
-fn is_mark(char: Char) -> Bool {
+pub fn is_mark(char: Char) -> Bool {
   unicode.category(char) is :nonspacing_mark | :spacing_mark | :enclosing_mark
 }
 

@@ -1,0 +1,31 @@
+// A typed phrase, with the parts that must stay and the words that may change.
+import ./codes { Codes }
+import ./words { Span }
+
+pub type Phrase {
+  pub readonly text: Text,
+  pub readonly protected: List<Span>,  // the numbers and the product codes
+  pub readonly words: List<Span>,      // the words that have no part in those
+}
+
+pub fn Phrase.new(text: Str, protected_codes: Codes) -> Phrase {
+  protected = words.find_numbers(text) + protected_codes.find(text)
+  free = words.find(text).filter(word => not protected.any(span => span.overlaps(word)))
+  Phrase { text, protected, words: free }
+}
+
+pub fn Phrase.word(self, index: Int) -> Str { @text[@words[index].start..@words[index].end] }
+
+// Returns what comes before the first word, or the whole text if there's no word.
+pub fn Phrase.opening(self) -> Str { @text[..@words.first()?.start else @text.size] }
+
+// Returns what lies between a word and the next one, or the end of the text.
+pub fn Phrase.gap_after(self, index: Int) -> Str {
+  @text[@words[index].end..@words.get(index + 1)?.start else @text.size]
+}
+
+// Whether just spaces lead from this word to another. Only then can the two be joined, or count as
+// a pair.
+pub fn Phrase.runs_on_after(self, index: Int) -> Bool {
+  index + 1 < @words.size and @gap_after(index).char_list().all(char => char.is_space())
+}
