@@ -6,7 +6,7 @@ pub type Phrase {
   pub readonly text: Text,
   pub readonly protected: List<Span>,  // the numbers and the product codes
   pub readonly words: List<Span>,      // the words that have no part in those
-}
+} where every span in protected { span.end <= text.size }
 
 pub fn Phrase.new(text: Str, protected_codes: Codes) -> Phrase {
   protected = words.find_numbers(text) + protected_codes.find(text)

@@ -1,0 +1,153 @@
+// A suggestion, and the rules that every one has to meet. The search only proposes edits, and this
+// module is the one way to turn them into something that can be sent.
+import ./phrase { Phrase }
+import ./vocabulary { Vocabulary }
+import ./words { Span }
+
+// Replaces the bytes from `start` to `end` of the typed phrase with `text`.
+pub data Edit { start: Size, end: Size, text: Text }
+
+pub type Suggestion {
+  pub readonly phrase: Text,
+  pub readonly cost: Int,
+  pub readonly edits: List<Edit>,
+  pub readonly marks: List<Span>,  // where each edit's text is in `phrase`
+}
+
+// The edits are inside a text of this size, in order and apart.
+spec fn fit(edits: [Edit], size: Int) -> Bool {
+  (every change in edits { change.start < change.end <= size })
+    and (every i in 0..edits.size {
+      every j in 0..i { edits[j].end <= edits[i].start }
+    })
+}
+
+// What a client gets by making the edits, from the last to the first.
+spec fn edited(typed: [u8], edits: [Edit]) -> [u8] {
+  last = edits.last() else return typed
+  if not (last.start <= last.end <= typed.size) { return [] }
+  edited(typed[..last.start], edits[..edits.size - 1]) + last.text.bytes + typed[last.end..]
+}
+
+// Each edit has a mark, which begins where the edit has moved to and covers just its text.
+spec fn are_marked(text: [u8], edits: [Edit], marks: [Span]) -> Bool {
+  marks.size == edits.size and every i, mark in marks {
+    mark.start == edits[i].start + edits[..i].sum(change => growth(change))
+      and mark.end <= text.size
+      and text[mark.start..mark.end] == edits[i].text.bytes
+  }
+}
+
+spec fn growth(change: Edit) -> Int { change.text.size - (change.end - change.start) }
+
+fn apply(typed: Str, edits: [Edit]) -> (Text, List<Span>) {
+  proved require fit(edits, typed.size)
+  claim result.0.bytes == edited(typed.bytes, edits)
+  claim are_marked(result.0.bytes, edits, result.1)
+
+  var text = "", marks = List<Span>(), done = 0
+  for at, change in edits {
+    invariant done == if at == 0 { 0 } else { edits[at - 1].end }
+    invariant text.bytes == edited(typed.bytes[..done], edits[..at])
+    invariant text.size == done + edits[..at].sum(earlier => growth(earlier))
+    invariant are_marked(text.bytes, edits[..at], marks)
+
+    text.add(typed[done..change.start])
+    marks.push(Span { start: text.size, end: text.size + change.text.size })
+    text.add(change.text)
+    done = change.end
+  }
+
+  text.add(typed[done..])
+  (text, marks)
+}
+
+fn are_in_order(edits: [Edit], size: Int) -> Bool {
+  claim result == fit(edits, size)
+
+  var done = 0
+  for change in edits {
+    if not (done <= change.start < change.end <= size) { return false }
+    done = change.end
+  }
+
+  true
+}
+
+fn Edit.avoids(self, span: Span) -> Bool { @end <= span.start or span.end <= @start }
+
+// How far the edits before a position move it.
+spec fn shift(edits: [Edit], position: Int) -> Int {
+  edits.sum(change => if change.end <= position { growth(change) } else { 0 })
+}
+
+// The bytes of `span` are still in `text`, unbroken, and moved only by the edits before them.
+spec fn survives(span: Span, typed: [u8], edits: [Edit], text: [u8]) -> Bool {
+  moved = shift(edits, span.start)
+  0 <= span.start + moved
+    and span.end + moved <= text.size
+    and span.end <= typed.size
+    and text[span.start + moved..span.end + moved] == typed[span.start..span.end]
+}
+
+proof fn edited_size(typed: [u8], edits: [Edit], position: Int) {
+  require fit(edits, typed.size),
+    typed.size <= position or every change in edits { change.end <= position }
+  claim edited(typed, edits).size == typed.size + shift(edits, position)
+
+  if edits.last() is some(last) {
+    edited_size(typed[..last.start], edits[..edits.size - 1], position)
+  }
+}
+
+proof fn avoided_survives(span: Span, typed: [u8], edits: [Edit]) {
+  require fit(edits, typed.size), span.end <= typed.size
+  require every change in edits { change.avoids(span) }
+  claim survives(span, typed, edits, edited(typed, edits))
+
+  if edits.last() is some(last) {
+    if span.end <= last.start {
+      avoided_survives(span, typed[..last.start], edits[..edits.size - 1])
+    } else {
+      edited_size(typed[..last.start], edits[..edits.size - 1], span.start)
+    }
+  }
+}
+
+// Returns none if the edits break a rule.
+pub fn Suggestion.of(typed: Phrase, known: Vocabulary, edits: [Edit], cost: Int) -> Suggestion? {
+  // The edits turn the typed phrase into exactly the suggestion, and each mark is on its edit's
+  // text.
+  claim if result is some(made) {
+    made.edits == edits
+      and made.cost == cost
+      and fit(edits, typed.text.size)
+      and made.phrase.bytes == edited(typed.text.bytes, edits)
+      and are_marked(made.phrase.bytes, edits, made.marks)
+  }
+
+  // Every word that's brought in is in the vocabulary.
+  claim if result is not none {
+    every change in edits { change.text.split(' ').all(word => known.ids.has(word)) }
+  }
+
+  // Every number and product code comes through as it was typed.
+  claim if result is some(made) {
+    every span in typed.protected { survives(span, typed.text.bytes, edits, made.phrase.bytes) }
+  }
+
+  if not are_in_order(edits, typed.text.size) { return none }
+  for change in edits {
+    if not typed.protected.all(span => change.avoids(span)) { return none }
+    if not change.text.split(' ').all(word => known.ids.has(word)) { return none }
+  }
+
+  prove every span in typed.protected {
+    survives(span, typed.text.bytes, edits, edited(typed.text.bytes, edits))
+  } by {
+    avoided_survives(span, typed.text.bytes, edits)
+  }
+
+  (phrase, marks) = apply(typed.text, edits)
+  Suggestion { phrase, cost, edits, marks }
+}
