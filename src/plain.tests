@@ -1,0 +1,31 @@
+// Slow and obvious versions, for tests to compare the real code with.
+
+// The fewest wrong, missing, extra and swapped letters between two words, where no letter is
+// changed twice.
+pub fn distance(a: [Char], b: [Char]) -> Int {
+  var grid = List.filled_by(a.size + 1, i => List.filled_by(b.size + 1, j => i + j))
+  for i in 1..=a.size {
+    for j in 1..=b.size {
+      var best = min(grid[i - 1][j], grid[i][j - 1]) + 1
+      best = min(best, grid[i - 1][j - 1] + Int(a[i - 1] != b[j - 1]))
+      if i > 1 and j > 1 and a[i - 1] == b[j - 2] and a[i - 2] == b[j - 1] {
+        best = min(best, grid[i - 2][j - 2] + 1)
+      }
+
+      grid[i][j] = best
+    }
+  }
+
+  grid[a.size][b.size]
+}
+
+// With so few letters, generated words are often near each other.
+pub table Letter | text: Str {
+  a              | "a"
+  b              | "b"
+  e              | "é"
+}
+
+pub type Word = List<Letter> where 1 <= it.size <= 7
+
+pub fn spell(word: [Letter]) -> Text { word.map(letter => copy letter.text).join("") }
