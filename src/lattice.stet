@@ -1,0 +1,124 @@
+// The ways of reading a phrase. The letters of its free words are laid in one row with no spaces,
+// and a piece reads a stretch of that row as one word. Any chain of pieces from one end to the
+// other is a candidate, so wrong letters, joins and splits all combine.
+import ./budget { Budget }
+import ./phrase { Phrase }
+import ./trie { Trie }
+import ./vocabulary { Vocabulary, WordId }
+import ./words
+
+// These are on the vocabulary's scale, so a typo is taken to happen once in 1,000 words.
+const typo_cost = 300
+const space_cost = 200  // for a missing space or an extra one
+
+pub data Piece {
+  start: Size,
+  end: Size,
+  word: WordId?,  // none for a word that isn't in the vocabulary, and is left as it was typed
+  cost: Int,      // of all but the vocabulary's word
+  is_as_typed: Bool = false,
+}
+
+pub type Lattice {
+  pub readonly phrase: Phrase,
+  pub readonly letters: List<Char> = [],
+  pub readonly owners: List<Size> = [],         // for each letter, the index of its typed word
+  pub readonly as_typed: List<Piece> = [],      // one for each typed word
+  pub readonly pieces: List<List<Piece>> = [],  // by where they start
+  runs_on: List<Bool> = [],                     // for each typed word
+  seen: Set<(Size, Size, WordId)> = Set(),
+}
+
+// An unknown word costs more than any one word that's within its allowance of typos.
+fn unknown_word_cost(known: Vocabulary, letter_count: Int) -> Int {
+  known.rarest_cost + 150 + 100 * letter_count
+}
+
+// Begins with just the phrase as it was typed.
+pub fn Lattice.new(take phrase: Phrase, known: Vocabulary) -> Lattice {
+  var lattice = Lattice { phrase }
+  for index in 0..lattice.phrase.words.size {
+    spelling = words.normalize(lattice.phrase.word(index))
+    start = lattice.letters.size
+    lattice.letters.append(spelling.char_list())
+    end = lattice.letters.size
+    lattice.owners.grow_to(end, index)
+    lattice.pieces.grow_to(end, [])
+    lattice.runs_on.push(lattice.phrase.runs_on_after(index))
+
+    word = known.ids.get(spelling)
+    cost = if word is none { unknown_word_cost(known, end - start) } else { 0 }
+    piece = Piece { start, end, word, cost, is_as_typed: true }
+    lattice.as_typed.push(piece)
+    lattice.pieces[start].push(piece)
+    if word is some(id) { lattice.seen.add((start, end, id)) }
+  }
+
+  lattice
+}
+
+// Whether a typed word begins or ends at this position.
+pub fn Lattice.is_boundary(self, at: Size) -> Bool {
+  at == 0 or at == @letters.size or @owners[at - 1] != @owners[at]
+}
+
+// Whether a number, a code, punctuation or an end of the phrase is at this position.
+pub fn Lattice.is_break(self, at: Size) -> Bool {
+  at == 0 or (@is_boundary(at) and not @runs_on[@owners[at - 1]])
+}
+
+// Short words are near too many others to be corrected. The most goes to a long word that's
+// certainly wrong, and that nothing is joined to or split from.
+fn Lattice.allowed_typos(self, start: Size, end: Size) -> Size {
+  size = end - start
+  typed = @as_typed[@owners[start]]
+  if typed.start == start and typed.end == end {
+    return if size < 3 { 0 } else if size < 6 or typed.word is not none { 1 } else { 2 }
+  }
+
+  // A typo could swallow a lone letter beyond a space, and turn "vitamin k" into "vitamin".
+  if size < 4 or @is_boundary(start + 1) or @is_boundary(end - 1) { 0 } else { 1 }
+}
+
+// A search of the vocabulary for the pieces that begin at `start` and have this many typos.
+pub data Lookup { start: Size, typos: Size }
+
+// Returns every lookup, with the cheap and the promising ones first in case the work runs out. At
+// each start, those with fewer typos have to come first, since the first find of a piece is kept.
+pub fn Lattice.plan(self) -> List<Lookup> {
+  unknown = @as_typed.filter(typed => typed.word is none)
+  var lookups = List.filled_by(@letters.size, start => Lookup { start, typos: 0 })
+  for typed in unknown { lookups.push(Lookup { start: typed.start, typos: 1 }) }
+  for typed in unknown {
+    if @allowed_typos(typed.start, typed.end) == 2 {
+      lookups.push(Lookup { start: typed.start, typos: 2 })
+    }
+  }
+
+  for start in 0..@letters.size {
+    typed = @as_typed[@owners[start]]
+    if typed.start != start or typed.word is not none { lookups.push(Lookup { start, typos: 1 }) }
+  }
+
+  lookups
+}
+
+// Returns the furthest that a lookup's pieces can end.
+fn Lattice.reach(self, lookup: Lookup) -> Size {
+  var last = @owners[lookup.start]
+  while lookup.typos < 2 and @runs_on[last] { last += 1 }
+  @as_typed[last].end
+}
+
+pub fn Lattice.look_up(edit self, lookup: Lookup, index: Trie, edit work: Budget) {
+  Lookup { start, typos } = lookup
+  for found in index.matches(@letters[start..@reach(lookup)], typos, edit work) {
+    work.spend(1)
+    end = start + found.size
+    if typos > @allowed_typos(start, end) or not @seen.add((start, end, found.word)) { continue }
+
+    spaces = @owners[end - 1] - @owners[start] + Int(not @is_boundary(start))
+    cost = typos * typo_cost + spaces * space_cost
+    @pieces[start].push(Piece { start, end, word: found.word, cost })
+  }
+}

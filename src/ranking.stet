@@ -1,0 +1,182 @@
+// Finds the cheapest chains of pieces through a lattice. A pass from the end works out the exact
+// cost of finishing from each piece. With that, a best-first search from the start meets the chains
+// in their final order, and wastes almost nothing on others.
+import ./budget { Budget }
+import ./lattice { Lattice, Piece }
+import ./suggestion { Edit }
+import ./vocabulary { Vocabulary, WordId }
+
+// A candidate that costs this much more than the best, so is 10,000 times less likely, is dropped.
+const max_gap = 400
+
+// Copying a path takes about as long as this many steps, and one more for each of its pieces.
+const path_steps = 10
+
+pub data Candidate { cost: Int, edits: List<Edit> }
+
+// A piece, and the least that the pieces after it can cost.
+data Choice { piece: Piece, ahead: Int }
+
+// The pieces that start at one position and lead to the end.
+data Fork {
+  choices: List<Choice> = [],
+  cheapest: Int? = none,      // the cost of finishing from here, without help from the word before
+  rivals: List<Choice> = [],  // the choices that could beat that, after the right word
+}
+
+fn piece_cost(known: Vocabulary, before: WordId?, piece: Piece) -> Int {
+  word = piece.word else return piece.cost
+  piece.cost
+    + if before is some(previous) {
+      known.cost_after(previous, word)
+    } else {
+      known.entry(word).cost
+    }
+}
+
+// Returns the word that the piece after this one can form a pair with.
+fn context_after(lattice: Lattice, piece: Piece) -> WordId? {
+  if lattice.is_break(piece.end) { none } else { piece.word }
+}
+
+fn Fork.new(take choices: List<Choice>, known: Vocabulary) -> Fork {
+  cheapest = choices.map(choice => piece_cost(known, none, choice.piece) + choice.ahead).min()
+    else return Fork {}
+  rivals = choices.filter(choice => {
+    choice.piece.word is some(word)
+      and choice.piece.cost + known.entry(word).best_cost + choice.ahead < cheapest
+  })
+
+  Fork { choices, cheapest, rivals }
+}
+
+// Returns the least that finishing from here can cost, or none if nothing leads to the end.
+fn Fork.cost_after(self, before: WordId?, known: Vocabulary, edit work: Budget) -> Int? {
+  work.spend(1 + @rivals.size)
+  var best = try @cheapest
+  for rival in @rivals {
+    best = min(best, piece_cost(known, before, rival.piece) + rival.ahead)
+  }
+
+  best
+}
+
+fn find_forks(lattice: Lattice, known: Vocabulary, edit work: Budget) -> List<Fork> {
+  size = lattice.letters.size
+  work.spend(size)
+  var forks = List.filled(size, Fork {})
+  forks.push(Fork { cheapest: 0 })
+  for start in reverse 0..size {
+    var choices = List<Choice>()
+    for piece in lattice.pieces[start] {
+      ahead =
+        forks[piece.end].cost_after(context_after(lattice, piece), known, edit work) else continue
+      choices.push(Choice { piece, ahead })
+    }
+
+    forks[start] = Fork(choices, known)
+  }
+
+  forks
+}
+
+// A chain of pieces from the start of the phrase.
+data Path {
+  pieces: List<Piece> = [],
+  cost: Int = 0,
+  total: Int,       // with the cheapest way of finishing
+  text: Text = "",  // as the suggestion would have it, from its first word
+}
+
+// Ties go to the text that comes first, byte by byte. Going on from a path can't lower its total or
+// move its text earlier, so the finished paths leave the queue in this order too.
+fn is_before(a: Path, b: Path) -> Bool {
+  a.total < b.total or (a.total == b.total and a.text < b.text)
+}
+
+fn spelling(known: Vocabulary, piece: Piece) -> Str {
+  known.entry(piece.word else panic("an unknown word is only kept as typed")).spelling
+}
+
+fn Path.extended(self, choice: Choice, cost: Int, lattice: Lattice, known: Vocabulary) -> Path {
+  piece = choice.piece
+  owner = lattice.owners[piece.end - 1]
+  word = if piece.is_as_typed { lattice.phrase.word(owner) } else { spelling(known, piece) }
+  gap: Str = if lattice.is_boundary(piece.end) { lattice.phrase.gap_after(owner) } else { " " }
+  Path { pieces: @pieces + [piece], cost, total: cost + choice.ahead, text: "{@text}{word}{gap}" }
+}
+
+// Paths that cut the letters differently can still come to the same words.
+type Token = known(WordId) | unknown(start: Size) | break_in_phrase
+
+fn Path.tokens(self, lattice: Lattice) -> List<Token> {
+  var tokens = List<Token>()
+  for piece in @pieces {
+    tokens.push(if piece.word is some(word) { :known(word) } else { :unknown(piece.start) })
+    if lattice.is_break(piece.end) { tokens.push(:break_in_phrase) }
+  }
+
+  tokens
+}
+
+// Each edit replaces whole typed words, and as few of them as it can.
+fn Path.edits(self, lattice: Lattice, known: Vocabulary) -> List<Edit> {
+  var edits = List<Edit>()
+  for piece in @pieces {
+    if piece.is_as_typed { continue }
+    end = lattice.phrase.words[lattice.owners[piece.end - 1]].end
+    if lattice.is_boundary(piece.start) {
+      start = lattice.phrase.words[lattice.owners[piece.start]].start
+      edits.push(Edit { start, end, text: spelling(known, piece) })
+    } else {
+      edit split = edits[edits.size - 1]
+      split.end = end
+      split.text.add(" {spelling(known, piece)}")
+    }
+  }
+
+  edits
+}
+
+fn cost_as_typed(lattice: Lattice, known: Vocabulary) -> Int {
+  var cost = 0, before: WordId? = none
+  for piece in lattice.as_typed {
+    cost += piece_cost(known, before, piece)
+    before = context_after(lattice, piece)
+  }
+
+  cost
+}
+
+// Returns up to `limit` candidates that cost less than the phrase as typed, with the best first.
+pub fn rank(
+  lattice: Lattice,
+  known: Vocabulary,
+  limit: Size,
+  edit work: Budget,
+) -> List<Candidate> {
+  forks = find_forks(lattice, known, edit work)
+  best = forks[0].cheapest else panic("the phrase as typed leads to the end")
+  ceiling = min(best + max_gap, cost_as_typed(lattice, known) - 1)
+
+  var candidates = List<Candidate>(), queue = Heap<Path>(), visited = Set<(Size, List<Token>)>()
+  if best <= ceiling { queue.push(Path { total: best }, is_before) }
+  while candidates.size < limit and queue.pop(is_before) is some(path) {
+    at = path.pieces.last()?.end else 0
+    work.spend(path_steps + path.pieces.size + forks[at].choices.size)
+    if not visited.add((at, path.tokens(lattice))) { continue }
+    if at == lattice.letters.size {
+      candidates.push(Candidate { cost: path.cost, edits: path.edits(lattice, known) })
+    }
+
+    before = if path.pieces.last() is some(last) { context_after(lattice, last) } else { none }
+    for choice in forks[at].choices {
+      cost = path.cost + piece_cost(known, before, choice.piece)
+      if cost + choice.ahead > ceiling { continue }
+      work.spend(path_steps + path.pieces.size)
+      queue.push(path.extended(choice, cost, lattice, known), is_before)
+    }
+  }
+
+  candidates
+}

@@ -1,0 +1,43 @@
+import ./codes
+import ./phrase { Phrase }
+import ./trie { Trie }
+import ./vocabulary
+
+// Returns each candidate as its cost and its edits.
+fn ranked(typed: Str, counts: Str, limit: Size = 5) -> List<Text> {
+  known = vocabulary.parse(counts.replace(",", "\n"))
+  var lattice = Lattice(Phrase(typed, codes.parse("")), known), work = Budget(100_000)
+  index = Trie(known)
+  for lookup in lattice.plan() { lattice.look_up(lookup, index, edit work) }
+
+  rank(lattice, known, limit, edit work).map(candidate => {
+    edits = candidate.edits.map(change => "{typed[change.start..change.end]}>{change.text}")
+    "{candidate.cost}: {edits.join(", ")}"
+  })
+}
+
+// The commoner word comes first, and one that's far behind is dropped.
+expect ranked("hax", "hat 100, ham 900") == ["305: hax>ham", "400: hax>hat"]
+expect ranked("hax", "hat 100, ham 900", limit: 1) == ["305: hax>ham"]
+expect ranked("hax", "hat 1, ham 100000") == ["300: hax>ham"]
+
+// Ties go in alphabetical order, whatever the order of the file.
+expect ranked("hax", each("hat 1, ham 1, wax 8, hay 1", "hay 1, wax 8, ham 1, hat 1"))
+  == ["314: hax>wax", "404: hax>ham", "404: hax>hat", "404: hax>hay"]
+
+// A pair can outweigh that, but not across punctuation.
+expect ranked("red hax", "hat 10, ham 90, red 900, red hat 900", limit: 1) == ["305: hax>hat"]
+expect ranked("red, hax", "hat 10, ham 90, red 900, red hat 900", limit: 1) == ["410: hax>ham"]
+
+// A known word is changed only if the result is likelier, typo and all.
+expect ranked("red hut", "red 10, hat 1, hut 1, red hat 10") == []
+expect ranked("red hut", "the 99988, red 10, hat 1, hut 1, red hat 10") == ["700: hut>hat"]
+
+// A moved space is one edit, and neighbors that are corrected separately are two.
+expect ranked("re dhat", "red 1, hat 1", limit: 1) == ["460: re dhat>red hat"]
+expect ranked("rad hot", "red 1, hat 1", limit: 1) == ["660: rad>red, hot>hat"]
+
+// The extra x could belong to either word, but the phrase is offered once.
+expect ranked("bluexhats", "blue 1, hats 1") == ["560: bluexhats>blue hats"]
+
+expect ranked(each("", " 42 ", "zzz"), "red 1") == []
