@@ -1,0 +1,59 @@
+// Corrects a phrase within a limit on work.
+import ./budget { Budget, OutOfWork }
+import ./codes { Codes }
+import ./lattice { Lattice }
+import ./phrase { Phrase }
+import ./ranking { Candidate }
+import ./suggestion { Suggestion }
+import ./trie { Trie }
+import ./vocabulary { Vocabulary }
+
+// The candidates are ranked again once lookups have done this many times the work of the last
+// ranking. So there's always a recent answer to fall back on, and ranking takes a small share.
+const lookup_share = 4
+
+pub type Speller { known: Vocabulary, index: Trie, protected: Codes }
+
+pub fn Speller.new(take known: Vocabulary, take protected: Codes) -> Speller {
+  Speller { index: Trie(known), known, protected }
+}
+
+pub data Answer {
+  suggestions: List<Suggestion>,
+  is_complete: Bool,  // false if the work ran out, so that there may be better suggestions
+  work: Size,
+}
+
+// Keeps the latest ranking in `best`. The limit only decides where this stops, and not what it does
+// before that, so more work never makes the first candidate worse.
+fn Speller.search(self, typed: Phrase, limit: Size, edit best: List<Candidate>, edit work: Budget)
+    fails OutOfWork {
+  var lattice = Lattice(typed, @known), rank_at = 0
+  lookups = lattice.plan()
+  for at, lookup in lookups {
+    lattice.look_up(lookup, @index, edit work)
+    if work.spent >= rank_at or at == lookups.size - 1 {
+      spent_before = work.spent
+      best = ranking.rank(lattice, @known, limit, edit work)
+      rank_at = work.spent + lookup_share * (work.spent - spent_before)
+    }
+  }
+}
+
+// Returns up to `limit` suggestions, with the best first.
+pub fn Speller.suggest(self, text: Str, limit: Size, max_work: Size) -> Answer {
+  claim result.work <= max_work
+  claim result.suggestions.size <= limit
+  claim result.is_complete == (Speller.search never failed)
+
+  typed = Phrase(text, @protected)
+  var best = List<Candidate>(), work = Budget(max_work), is_complete = true
+  @search(typed, limit, edit best, edit work) catch _ { is_complete = false }
+
+  suggestions = best.map(candidate => {
+    Suggestion.of(typed, @known, candidate.edits, candidate.cost)
+      else panic("the search proposed edits that break a rule")
+  })
+
+  Answer { suggestions, is_complete, work: work.spent }
+}

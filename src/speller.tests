@@ -1,0 +1,79 @@
+import ./codes
+import ./vocabulary
+
+const counts = """
+  the 90000
+  for 20000
+  red 900
+  blue 800
+  white 700
+  shoes 400
+  shows 600
+  running 300
+  lap 20
+  top 500
+  laptop 400
+  stand 200
+  shelf 100
+  wireless 300
+  keyboard 200
+  men's 150
+  t-shirt 120
+  café 50
+  kayak 30
+  size 300
+  running shoes 250
+  laptop stand 80
+  """
+
+const plenty = 1_000_000
+
+fn shop() -> Speller {
+  Speller(vocabulary.parse(counts), codes.parse("kayax\nRX PRO"))
+}
+
+fn best(typed: Str) -> Text? {
+  answer = shop().suggest(typed, 3, plenty)
+  expect answer.is_complete
+  copy (try answer.suggestions.first()).phrase
+}
+
+expect best("wirelass keybaord") == "wireless keyboard"
+expect best("wirles keyboardd") == "wireless keyboard"
+expect best("redrunningshoes") == "red running shoes"
+expect best("key board") == "keyboard"
+expect best("lap top stand") == "laptop stand"
+expect best("wireleskeyboard") == "wireless keyboard"
+expect best("wire lesskey baord") == "wireless keyboard"
+expect best("mens tshirt") == "men's t-shirt"
+expect best("cafe") == "café"
+
+// The word before decides between two that are equally near.
+expect best("shoxs") == "shows"
+expect best("running shoxs") == "running shoes"
+
+// What isn't corrected keeps its case, its spaces and its punctuation.
+expect best(" \"RED\"  Shose, Zyxwv! ") == " \"RED\"  shoes, Zyxwv! "
+expect best(each("Red running shoes", "MEN’S CAFE\u{301}", "", "?")) is none
+
+// Numbers and codes stay, though each of these is near a word.
+expect best("shose sise 10 5 4lap top2 3-blu") == "shoes size 10 5 4lap top2 3-blu"
+expect best("whte KAYAX rx pro kayaq") == "white KAYAX rx pro kayak"
+
+test "with too little work, the answer says so and has what was corrected by then" {
+  speller = shop()
+  typed = "redshoes for the wirles keybaord"
+  full = speller.suggest(typed, 3, plenty)
+  expect speller.suggest(typed, 3, full.work) == full
+
+  var stages = List<Text>()
+  for max_work in 0..full.work by 7 {
+    answer = speller.suggest(typed, 3, max_work)
+    expect not answer.is_complete
+    if answer.suggestions.first() is some(first) { stages.push_unique(first.phrase) }
+  }
+
+  // The word with one typo is corrected before the one with two.
+  expect stages.has("red shoes for the wirles keyboard")
+  expect full.suggestions[0].phrase == "red shoes for the wireless keyboard"
+}
