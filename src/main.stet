@@ -1,23 +1,52 @@
-// spelling --listen HOST:PORT --vocabulary FILE
+// spelling --listen HOST:PORT --vocabulary FILE [--protected FILE] [--max-work STEPS]
 //
 // A UDP server that suggests better spellings for search phrases. README.md has the protocol.
 import cli
+import cores
 import io
 import net
 import serving
 import tasks
-import ./protocol
-import ./vocabulary { Vocabulary }
+import ./codes
+import ./protocol { Refusal, Request, Work }
+import ./speller { Speller }
+import ./vocabulary
+
+// A search box has moved on by now, so an overloaded server gives up on a request this old.
+const max_delay = 1s
 
 data Options is cli.Cli {
-  listen: net.Address,   // where requests arrive, which should be on a private network
-  vocabulary: cli.File,  // lines of `WORD COUNT` and `WORD WORD COUNT`
+  listen: net.Address,       // where requests arrive, which should be on a private network
+  vocabulary: cli.File,      // lines of `WORD COUNT` and `WORD WORD COUNT`
+  protected: cli.File?,      // product codes that are never altered, one on each line
+  max_work: Work = 500_000,  // the most steps that one request may take
 }
 
-fn load(options: Options) -> Vocabulary {
-  loaded = vocabulary.parse(io.read_text(options.vocabulary.path()))
-  Log.line("read {loaded.entries.size} words, and skipped {loaded.skipped_lines} lines")
-  loaded
+type Service { speller: Speller, max_work: Work }
+
+fn load(options: Options) -> Service {
+  known = vocabulary.parse(io.read_text(options.vocabulary.path()))
+  Log.line("read {known.entries.size} words, and skipped {known.skipped_lines} lines")
+  listed = if options.protected is some(file) { io.read_text(file.path()) } else { "" }
+  Service { speller: Speller(known, codes.parse(listed)), max_work: options.max_work }
+}
+
+// The search runs on another thread, so that this one can go on receiving.
+fn Service.answer(self, request: Request) -> Text {
+  // No request can raise the operator's limit.
+  claim before Speller.suggest(_, _, _, steps) { steps <= @max_work }
+
+  max_work = min(request.max_work else @max_work, @max_work)
+  answer = tasks.limit_waits(max_delay, () => {
+    cores.compute(() => @speller.suggest(request.phrase, request.limit, max_work))
+  })
+
+  if answer is some(found) { return protocol.write_reply(request.id, found) }
+  protocol.write_refusal(Refusal {
+    id: request.id,
+    error: :busy,
+    message: "the server is overloaded",
+  })
 }
 
 data Datagram { sender: net.Peer, bytes: List<u8> }
@@ -31,9 +60,9 @@ fn next_datagram(socket: net.Socket) -> tasks.Next<Datagram> {
   }
 }
 
-fn handle_datagram(socket: net.Socket, datagram: Datagram) {
+fn Service.handle_datagram(self, socket: net.Socket, datagram: Datagram) {
   reply = match protocol.read(datagram.bytes) {
-    :request(request) => protocol.write_reply(request.id)
+    :request(request) => @answer(request)
     :invalid(refusal) => protocol.write_refusal(refusal)
     :noise => return
   }
@@ -44,18 +73,18 @@ fn handle_datagram(socket: net.Socket, datagram: Datagram) {
 
 // Gives each datagram a task of its own, so that a panic ends only that request. Returns true if it
 // was canceled, and false if the socket failed.
-fn serve(socket: net.Socket) -> Bool {
+fn Service.serve(self, socket: net.Socket) -> Bool {
   tasks.workers<Datagram>(
     limits: tasks.request_limits,
     () => next_datagram(socket),
-    datagram => handle_datagram(socket, datagram),
+    datagram => @handle_datagram(socket, datagram),
   )
   tasks.is_canceled()
 }
 
 fn main() -> u8 {
   options = cli.read<Options>("spelling") catch e { return cli.report(e) }
-  _vocabulary = load(options) catch e {
+  service = load(options) catch e {
     return match e {
       io.Error(reason) => io.report(2, "spelling: {reason}")
       vocabulary.FileError(reason) => io.report(2, "spelling: in the vocabulary, {reason}")
@@ -68,6 +97,7 @@ fn main() -> u8 {
   }
 
   Console.line("listening on {options.listen}")
-  was_told_to_stop = tasks.cancel_when(() => serve(socket), () => { _ = Signal.wait_for_term() })
+  was_told_to_stop =
+    tasks.cancel_when(() => service.serve(socket), () => { _ = Signal.wait_for_term() })
   if was_told_to_stop { 0 } else { io.report(1, "spelling: the socket failed") }
 }

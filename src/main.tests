@@ -1,15 +1,26 @@
 // These tests run the real main on a simulated network and clock.
+import json
+import tasks
 import server/scenarios { checkpoint, run_command, send_sigterm, udp_connect_to, write_bytes }
 
 with scenarios
 
 const counts = "the 9000\nred 500\nshoes 300\nshows 400\nlaptop 200\nred shoes 100\n"
 
-fn with_server(scenario: fn()) {
+fn with_server(max_work: Str = "100000", scenario: fn()) {
   scenarios.run(
     main,
-    settings: ["--listen", "127.0.0.1:8090", "--vocabulary", "counts.txt"],
-    files: [("counts.txt", counts)],
+    settings: [
+      "--listen",
+      "127.0.0.1:8090",
+      "--vocabulary",
+      "counts.txt",
+      "--protected",
+      "codes.txt",
+      "--max-work",
+      max_work,
+    ],
+    files: [("counts.txt", counts), ("codes.txt", "SHOOS\n")],
     scenario,
   )
 }
@@ -20,10 +31,51 @@ fn send(datagram: [u8], client: Str = "backend") -> Text {
   write_bytes(client, datagram, 2s).bytes().utf8_lossy()
 }
 
-test "a reply has its request's id, if there was one" {
+fn phrases(reply: Str) -> List<Text> {
+  json.parse(reply).at("suggestions").list(found => found.at("phrase").text())
+}
+
+test "a reply has the request's id, and ranked phrases with their edits and marks" {
   with_server(() => {
-    expect send(`{"id":"a7","phrase":"red shoes"}`) == `{"id":"a7","suggestions":[]}`
-    expect send(`{"phrase":""}`) == `{"suggestions":[]}`
+    expect send(`{"id":"a7","phrase":"Red shoxs, lap top"}`).starts_with(
+      [
+        `{"id":"a7","suggestions":[`,
+        `{"phrase":"Red shoes, laptop","cost":874,`,
+        `"edits":[{"start":4,"end":9,"text":"shoes"},{"start":11,"end":18,"text":"laptop"}],`,
+        `"marks":[{"start":4,"end":9},{"start":11,"end":17}]},`,
+        `{"phrase":"Red shows, laptop","cost":945,`,
+      ].join("")
+    )
+    expect send(`{"phrase":""}`) == `{"suggestions":[],"complete":true,"work":0}`
+    expect phrases(send(`{"phrase":"shoxs"}`)) == ["shows", "shoes"]
+    expect phrases(send(`{"phrase":"shoxs","limit":1}`)) == ["shows"]
+  })
+}
+
+test "the operator's codes and all numbers are kept" {
+  with_server(() => {
+    expect phrases(send(`{"phrase":"rde shoos shoes2"}`)) == ["red shoos shoes2"]
+  })
+}
+
+test "a request can lower the work limit but not raise it, and is told when it's reached" {
+  with_server(max_work: "300", () => {
+    expect json.parse(send(`{"phrase":"rde"}`)).at("complete").bool()
+    expect send(`{"phrase":"rde","max_work":0}`) == `{"suggestions":[],"complete":false,"work":0}`
+
+    reply = json.parse(send(`{"phrase":"the rde shoxs the lapttop the rde","max_work":100000}`))
+    expect not reply.at("complete").bool() and reply.at("work").int() <= 300
+  })
+}
+
+test "clients that ask at once each get their own answer" {
+  with_server(() => {
+    typed = ["rde", "lap top", "teh"]
+    replies = simulate(only: [], () => {
+      tasks.map_index(3, i => send("\{\"phrase\":\"{typed[i]}\"}", "client-{i}"))
+    })
+
+    expect replies.flat_map(reply => phrases(reply)) == ["red", "laptop", "the"]
   })
 }
 
@@ -34,9 +86,11 @@ test "a bad request is told what's wrong" {
     expect send(`{"id":7,"phrase":"red"}`)
       == `{"error":"bad_request","message":"\"id\": must be a string"}`
     expect send(`{"phrase":"red","limt":2}`)
-      == `{"error":"bad_request","message":"\"limt\": isn't allowed here"}`
+      == `{"error":"bad_request","message":"\"limt\": isn't allowed here. Did you mean limit?"}`
     expect send("\{\"phrase\":\"{"é".repeat(129)}\"}")
       == `{"error":"bad_request","message":"\"phrase\": must be at most 256 bytes"}`
+    expect send(`{"phrase":"red","limit":6}`)
+      == `{"error":"bad_request","message":"\"limit\": must be 1 to 5"}`
   })
 }
 
@@ -57,11 +111,18 @@ test "the server stops cleanly when it's told to" {
   })
 }
 
-test "the server doesn't start without a good vocabulary" {
-  scenarios.run(main, autostart: false, files: [("bad.txt", "red 5\nshoes\n")], () => {
-    bad = run_command("--listen 127.0.0.1:8090 --vocabulary bad.txt")
-    expect bad.exit_code == 2 and bad.stderr.contains("in the vocabulary, line 2 should be")
-    missing = run_command("--listen 127.0.0.1:8090 --vocabulary missing.txt")
-    expect missing.exit_code == 2 and missing.stderr.contains("missing.txt")
-  })
+test "the server doesn't start without good files" {
+  scenarios.run(
+    main,
+    autostart: false,
+    files: [("bad.txt", "red 5\nshoes\n"), ("good.txt", counts)],
+    () => {
+      bad = run_command("--listen 127.0.0.1:8090 --vocabulary bad.txt")
+      expect bad.exit_code == 2 and bad.stderr.contains("in the vocabulary, line 2 should be")
+      missing = run_command("--listen 127.0.0.1:8090 --vocabulary missing.txt")
+      expect missing.exit_code == 2 and missing.stderr.contains("missing.txt")
+      no_codes = run_command("--listen 127.0.0.1:8090 --vocabulary good.txt --protected codes.txt")
+      expect no_codes.exit_code == 2 and no_codes.stderr.contains("codes.txt")
+    },
+  )
 }

@@ -1,21 +1,27 @@
 // The datagrams. A request is one JSON object, and so is its reply.
 import json { Json }
-
-pub const max_phrase_bytes = 256
-pub const max_id_bytes = 64
+import ./speller { Answer }
+import ./suggestion { Edit }
+import ./words { Span }
 
 // The most that a UDP datagram can carry.
 pub const max_datagram_bytes = 65_507
 
-pub type Id = Text where it.size <= max_id_bytes, "must be at most 64 bytes"
-pub type Typed = Text where it.size <= max_phrase_bytes, "must be at most 256 bytes"
+// These limits keep every reply inside one datagram.
+pub type Id = Text where it.size <= 64, "must be at most 64 bytes"
+pub type Typed = Text where it.size <= 256, "must be at most 256 bytes"
+pub type Limit = Int where 1 <= it <= 5
+
+pub type Work = Int where 0 <= it <= 100_000_000
 
 pub data Request is Json {
   id: Id? = none,  // It's copied to the reply, since replies can come in any order.
   phrase: Typed,
+  limit: Limit = 3,
+  max_work: Work? = none,  // It can lower the server's limit, but not raise it.
 }
 
-pub type Problem = bad_request
+pub type Problem = bad_request | busy
 pub data Refusal is Json { id: Id?, error: Problem, message: Text }
 
 pub type Incoming = request(Request) | invalid(Refusal) | noise
@@ -37,8 +43,29 @@ pub fn read(datagram: [u8]) -> Incoming {
   :request(request)
 }
 
-data Reply is Json { id: Id?, suggestions: List<Text> }
+data Offer { phrase: Text, cost: Int, edits: List<Edit>, marks: List<Span> }
+data Reply is Json { id: Id?, suggestions: List<Offer>, complete: Bool, work: Int }
 
-pub fn write_reply(id: Id?) -> Text { json.encode(Reply { id, suggestions: [] }) }
+pub fn write_reply(id: Id?, answer: Answer) -> Text {
+  // The client reads just what was found, in the same order.
+  claim json.try_decode<Reply>(result) is some(reply)
+    and reply.id == id
+    and reply.complete == answer.is_complete
+    and reply.work == answer.work
+    and reply.suggestions.size == answer.suggestions.size
+    and every i, sent in reply.suggestions {
+      found = answer.suggestions[i]
+      sent.phrase == found.phrase
+        and sent.cost == found.cost
+        and sent.edits == found.edits
+        and sent.marks == found.marks
+    }
+
+  suggestions = answer.suggestions.map(found => {
+    Offer { phrase: found.phrase, cost: found.cost, edits: found.edits, marks: found.marks }
+  })
+
+  json.encode(Reply { id, suggestions, complete: answer.is_complete, work: answer.work })
+}
 
 pub fn write_refusal(refusal: Refusal) -> Text { json.encode(refusal) }

@@ -41,7 +41,7 @@ fn Speller.search(self, typed: Phrase, limit: Size, edit best: List<Candidate>, 
 }
 
 // Returns up to `limit` suggestions, with the best first.
-pub fn Speller.suggest(self, text: Str, limit: Size, max_work: Size) -> Answer {
+pub fn Speller.suggest(self, text: Str, limit: Size, max_work: Size) -> Answer uses nothing {
   claim result.work <= max_work
   claim result.suggestions.size <= limit
   claim result.is_complete == (Speller.search never failed)

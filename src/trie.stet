@@ -53,6 +53,7 @@ fn Trie.child(self, node: Node, letter: Char) -> Node? {
 pub data Match { word: WordId, size: Size }
 
 // Goes on from `node`, which the letters before `at` have led to, with `typos` still to spare.
+// allow(deep-input): Each call uses up a letter or a typo, and a phrase is short.
 fn Trie.walk(
   self,
   node: Node,
@@ -62,6 +63,10 @@ fn Trie.walk(
   edit found: Set<Match>,
   edit work: Budget,
 ) {
+  require at <= letters.size
+  claim terminates
+  decreases letters.size - at + typos
+
   work.spend(1)
   if at > 0 and node.word is some(word) { found.add(Match { word, size: at }) }
   has_more = at < letters.size
