@@ -1,3 +1,4 @@
+import unicode
 import ./codes
 import ./vocabulary
 
@@ -76,4 +77,46 @@ test "with too little work, the answer says so and has what was corrected by the
   // The word with one typo is corrected before the one with two.
   expect stages.has("red shoes for the wirles keyboard")
   expect full.suggestions[0].phrase == "red shoes for the wireless keyboard"
+}
+
+// Phrases are built from these, since random text is seldom near a word.
+table Part | text: Str {
+  typo     | "shose"
+  lap      | "Lap"
+  top      | "top"
+  accent   | "CAFE\u{301}x"
+  dotted   | "İ"
+  code     | "KAYAX"
+  number   | "1٣½"
+  space    | " "
+  spaced   | " rde "
+  wide     | "\u{3000}"
+  hyphen   | "-"
+  quote    | "’"
+  mark     | "\u{301}"
+  comma    | ","
+}
+
+test "on any phrase, the edits give the suggestion and leave numbers and codes alone" (
+  parts: List<Part>,
+  tail: Text,
+) {
+  typed = (parts.map(part => copy part.text).join("") + tail).first_bytes(256)
+  for found in shop().suggest(typed, 5, plenty).suggestions {
+    var text: Text = typed
+    for change in reverse found.edits {
+      text = "{text[..change.start]}{change.text}{text[change.end..]}"
+      expect change.text.words().all(word => counts.words().has(word))
+    }
+
+    expect text == found.phrase and text != typed
+    expect numbers_in(text) == numbers_in(typed)
+    expect text.count(" KAYAX ") >= typed.count(" KAYAX ")
+  }
+}
+
+fn numbers_in(text: Str) -> List<Text> {
+  unicode.words(text)
+    .filter(chunk => chunk.bytes.any(byte => byte.is_digit()))
+    .map(chunk => copy chunk)
 }

@@ -1,0 +1,178 @@
+// Compares the speller with a model that tries every way of cutting up a phrase. The model is
+// written from README.md's "How phrases are ranked", and calls none of the real code.
+import random
+import ./codes
+import ./plain { distance }
+import ./speller { Speller }
+import ./vocabulary
+
+data Typed { word: Text, gap: Text }
+data World { counts: Map<Text, Int>, pairs: Map<(Text, Text), Int>, typed: List<Typed> }
+
+// A letter of the phrase, and the index of its word.
+data Place { letter: Char, owner: Int }
+
+// `words` leaves out case and spacing, which don't make a suggestion a different one.
+data Reading { cost: Int = 0, text: Text = "", words: Text = "", last: Text = "" }
+
+fn cost_of(part: Int, whole: Int) -> Int {
+  (100.0 * (F64(whole) / F64(part)).log10()).round().to_int() else panic("counts are positive")
+}
+
+fn World.word_cost(self, before: Text, word: Text) -> Int {
+  total = @counts.values().sum()
+  count = @counts.get(word) else {
+    rarest = @counts.values().min() else panic("there's a word")
+    return cost_of(rarest, total) + 150 + 100 * word.char_count()
+  }
+
+  together = @pairs.get((before, word)) else return cost_of(count, total)
+  followers = @pairs.map((pair, times) => if pair.0 == before { times } else { 0 }).sum()
+  min(cost_of(count, total), cost_of(together, max(@counts[before], followers)))
+}
+
+fn World.then(self, so_far: Reading, shown: Str, gap: Str, change_cost: Int) -> Reading {
+  word = shown.lower_ascii()
+  Reading {
+    cost: so_far.cost + change_cost + @word_cost(so_far.last, word),
+    text: "{so_far.text}{shown}{gap}",
+    words: "{so_far.words}{word}{if gap.is_blank() { " " } else { "|" }}",
+    last: if gap.is_blank() { word } else { "" },
+  }
+}
+
+// Returns every way of reading the letters that are left.
+fn World.readings(self, so_far: Reading, left: [Place], is_mid_word: Bool) -> List<Reading> {
+  first = left.first() else return [so_far]
+  var all = List<Reading>()
+  for size in 1..=left.size {
+    stretch = left[..size]
+    owner = stretch[size - 1].owner
+    if @typed[first.owner..owner].any(joined => not joined.gap.is_blank()) { break }
+
+    splits = size < left.size and left[size].owner == owner
+    gap: Text = if splits { " " } else { @typed[owner].gap }
+    is_whole = not is_mid_word and not splits and owner == first.owner
+    has_lone_end = [first.owner, owner].any(end => stretch.count(place => place.owner == end) == 1)
+    is_known = @counts.has(@typed[owner].word.lower_ascii())
+    allowed = if is_whole {
+      Int(size >= 3) + Int(size >= 6 and not is_known)
+    } else {
+      Int(size >= 4 and not has_lone_end)
+    }
+
+    if is_whole {
+      all.append(@readings(@then(so_far, @typed[owner].word, gap, 0), left[size..], false))
+    }
+
+    for word, _ in @counts {
+      typos = distance(stretch.map(place => place.letter), word.char_list())
+      if typos > allowed or (is_whole and typos == 0) { continue }
+      change_cost = 300 * typos + 200 * (owner - first.owner + Int(splits))
+      all.append(@readings(@then(so_far, word, gap, change_cost), left[size..], splits))
+    }
+  }
+
+  all
+}
+
+fn World.suggestions(self, limit: Int) -> List<(Int, Text)> {
+  var places = List<Place>(), as_typed = Reading {}
+  for owner, typed in @typed {
+    for letter in typed.word.lower_ascii().chars { places.push(Place { letter, owner }) }
+    as_typed = @then(as_typed, typed.word, typed.gap, 0)
+  }
+
+  all = @readings(Reading {}, places, false).sorted_by(reading => (reading.cost, reading.text[..]))
+  var seen = Set<Text>(), found = List<(Int, Text)>()
+  for reading in all {
+    is_worth_it = reading.cost < as_typed.cost and reading.cost <= all[0].cost + 400
+    if seen.add(reading.words) and is_worth_it { found.push((reading.cost, reading.text)) }
+  }
+
+  found.truncate(limit)
+  found
+}
+
+fn pick(edit rng: random.Rng, choices: [Text]) -> Text { copy choices[rng.below(choices.size)] }
+
+fn make_word(edit rng: random.Rng, longest: Int) -> Text {
+  var word = ""
+  for _ in 0..=rng.below(longest) { word.add(pick(edit rng, ["a", "b", "é"])) }
+  word
+}
+
+// Returns a listed word, which may have letters or another word run into it.
+fn mistype(edit rng: random.Rng, listed: [Text]) -> Text {
+  word = pick(edit rng, listed)
+  match rng.below(6) {
+    0 => word
+    1 => word + pick(edit rng, listed)
+    2 => word.upper_ascii() + make_word(edit rng, 2)
+    3 => make_word(edit rng, 2) + word
+    else => make_word(edit rng, 4)
+  }
+}
+
+// Few letters and few different counts make for many near words and many ties.
+fn make_world(seed: u32) -> World {
+  var rng = random.new(seed), world = World { counts: Map(), pairs: Map(), typed: [] }
+  counts = [1, 100, 100, 100, 100_000]
+  for _ in 0..=rng.below(16) { world.counts[make_word(edit rng, 5)] = counts[rng.below(5)] }
+
+  listed = world.counts.keys()
+  for _ in 0..rng.below(20) {
+    pair = (pick(edit rng, listed), pick(edit rng, listed))
+    world.pairs[pair] = counts[rng.below(5)]
+  }
+
+  gaps: List<Text> = [" ", " ", " ", "  ", "~", " 4k ", " xj "]
+  while world.typed.size < 3 and world.typed.sum(typed => typed.word.size) < 10 {
+    world.typed.push(Typed { word: mistype(edit rng, listed), gap: pick(edit rng, gaps) })
+  }
+
+  world
+}
+
+fn World.phrase(self) -> Text { @typed.map(typed => typed.word + typed.gap).join("") }
+
+fn World.lines(self) -> List<Text> {
+  @counts.map((word, count) => "{word} {count}")
+    + @pairs.map((pair, count) => "{pair.0} {pair.1} {count}")
+}
+
+fn speller_for(lines: [Text]) -> Speller {
+  Speller(vocabulary.parse(lines.join("\n")), codes.parse("XJ"))
+}
+
+const plenty = 10_000_000
+
+test "the speller agrees with the model, whatever the order of the file" (seed: u32) {
+  world = make_world(seed)
+  limit = 1 + Int(seed % 5)
+  answer = speller_for(world.lines()).suggest(world.phrase(), limit, plenty)
+  expect answer.is_complete
+  expect answer.suggestions.map(found => (found.cost, copy found.phrase))
+    == world.suggestions(limit)
+  expect speller_for(world.lines().reversed()).suggest(world.phrase(), limit, plenty) == answer
+}
+
+test "more work never makes the first suggestion worse" (seed: u32) {
+  world = make_world(seed)
+  speller = speller_for(world.lines())
+  needed = speller.suggest(world.phrase(), 3, plenty).work
+  var best = Int.max_value()
+  for tenths in 0..=10 {
+    answer = speller.suggest(world.phrase(), 3, needed * tenths / 10)
+    expect answer.is_complete == (tenths == 10)
+    cost = answer.suggestions.first()?.cost else Int.max_value()
+    expect cost <= best
+    best = cost
+  }
+}
+
+test "the generated worlds aren't all dull" {
+  results = List.filled_by(200, seed => make_world(u32(seed)).suggestions(5))
+  expect results.count(found => found.size > 1) > 50
+  expect results.count(found => found.size > 1 and found[0].0 == found[1].0) > 5
+}
