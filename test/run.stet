@@ -1,0 +1,113 @@
+// Runs the built server on real sockets, with a large vocabulary, the longest phrases and a flood.
+// It starts in an empty folder, with the program's path in PROGRAM and a free port in PORT.
+import exec
+import io
+import json
+import net
+import random
+import settings
+import tasks
+
+const word_count = 300_000
+const pair_count = 1_000_000
+
+// Random words of few letters are far more crowded than a language's, which makes the search work
+// hard. "x" and "y" are so common that "xy" is a little better split.
+fn write_vocabulary() {
+  var rng = random.new(1)
+  var words = List<Text>()
+  var file = "keyboard 5000\nwireless 5000\nx 9000000\ny 9000000\nxy 100\n"
+  for _ in 0..word_count {
+    var word = ""
+    for _ in 0..3 + rng.below(8) { word.push_char(Char(u8('a' + rng.below(12)))) }
+    file.add("{word} {1 + rng.below(100)}\n")
+    words.push(word)
+  }
+
+  for _ in 0..pair_count {
+    file.add("{words[rng.below(word_count)]} {words[rng.below(word_count)]} {1 + rng.below(10)}\n")
+  }
+
+  io.save("counts.txt", file)
+}
+
+fn send(socket: net.Socket, phrase: Str, limit: Int) {
+  request = json.object().put("phrase", phrase).put("limit", limit).finish()
+  if Udp.write(socket, request) is not :sent { panic("the request wasn't sent") }
+}
+
+fn receive(socket: net.Socket, timeout: Duration) -> json.Doc? {
+  var bytes = List<u8>()
+  :ok(_, _) =
+    tasks.limit_waits(timeout, () => Udp.receive(socket, edit bytes, 65_507)) else return none
+  json.parse(bytes)
+}
+
+fn ask(socket: net.Socket, phrase: Str) -> json.Doc {
+  start = Clock.monotonic()
+  send(socket, phrase, 5)
+  reply = receive(socket, 10s) else panic("no reply came")
+  Console.print(
+    "{reply.at("work").int()} steps and {reply.json().size} bytes in {Clock.monotonic() - start}"
+  )
+  if reply.at("work").int() > 500_000 { panic("the search went over its limit") }
+  reply
+}
+
+fn first_phrase(reply: json.Doc) -> Text { reply.at("suggestions").item(0).at("phrase").text() }
+
+fn check_phrases(socket: net.Socket) {
+  ordinary = ask(socket, "wirless key board")
+  if first_phrase(ordinary) != "wireless keyboard" or not ordinary.at("complete").bool() {
+    panic("an ordinary phrase wasn't corrected")
+  }
+
+  // Five suggestions with as many edits as a phrase can have make about the largest reply.
+  largest = ask(socket, "xy\u{1}".repeat(85))
+  if first_phrase(largest) != "x y\u{1}".repeat(85)
+      or not largest.at("suggestions").item(4).has_value() {
+    panic("the largest reply isn't whole")
+  }
+
+  crowded = ask(socket, "keybaord " + hard_phrase().first_bytes(247))
+  if crowded.at("complete").bool() or not first_phrase(crowded).starts_with("keyboard ") {
+    panic("the hardest phrase should reach the limit, with its first word corrected")
+  }
+}
+
+fn hard_phrase() -> Text { "abcdefghijklkjih".repeat(16) }
+
+// Sends many seconds of work at once. The server has to shed it, and not make later requests wait.
+fn check_flood(socket: net.Socket) {
+  var answered = 0, refused = 0
+  for _ in 0..3000 {
+    send(socket, hard_phrase(), 1)
+    _ = tasks.sleep(100us)
+  }
+
+  start = Clock.monotonic()
+  while receive(socket, 2s) is some(reply) {
+    if reply.at("error").as_text() == "busy" { refused += 1 } else { answered += 1 }
+    if Clock.monotonic() - start > 5s { panic("the server is still working through the flood") }
+  }
+
+  Console.print("of the replies to the flood, {answered} were answers and {refused} said busy")
+  if answered == 0 { panic("the flood stopped all work") }
+  if first_phrase(ask(socket, "keybaord")) != "keyboard" { panic("the server didn't recover") }
+}
+
+fn main() {
+  program = Env.get("PROGRAM") else panic("PROGRAM isn't set")
+  port = settings.port("PORT") else panic("PORT isn't set")
+  write_vocabulary()
+  command =
+    exec.any_program(program, ["--listen", "127.0.0.1:{port}", "--vocabulary", "counts.txt"])
+  :started(server) = exec.start(command, exec.Start { output: :pipe, error: :inherit })
+    else panic("the server didn't start")
+  if Exec.stream(server, :output)?.next() is none { panic("the server didn't start") }
+
+  :ok(socket) = Udp.connect("127.0.0.1", port) else panic("there's no socket")
+  check_phrases(socket)
+  check_flood(socket)
+  if exec.stop(server, :term, 10s) is not :exited(0) { panic("the server didn't stop cleanly") }
+}
