@@ -13,3 +13,14 @@
 4. The same request gets the same suggestions in the same order, and ties always break the same way.
 5. No phrase takes more than the work limit. If the limit cuts a search short, I get the best found so far, and I'm told so.
 6. No datagram stops the server, or gets two servers answering each other forever.
+
+## Other rules
+- Words are compared without regard to case, to how an accent is encoded, or to which apostrophe is used. A corrected word comes back in lower case, and the rest of the phrase stays as it was typed.
+- An edit replaces whole typed words, so a mark covers whole words too.
+- A code matches whatever its case, and whatever spaces are around its punctuation. A word that's attached to one by a hyphen or an apostrophe is protected with it.
+- In the vocabulary, repeated words and pairs add up. An entry that isn't a word, such as `mp3`, is skipped, and so is a pair unless both its words are listed by themselves. The log says how many lines were skipped. Any other bad line, or a file with no words, stops the server from starting.
+- A count is from 1 to 10^18, and a work limit from 0 to 100,000,000.
+- The files are read once, at the start.
+- A request with an unknown member is refused.
+- A request is refused as `busy` if its search hasn't finished within a second, or if too many are waiting. So a very large `--max-work` needs a machine that can do it in a second.
+- Requests that are under way when the server is told to stop may get no reply.

@@ -1,0 +1,2 @@
+KAYAX
+RX PRO
