@@ -33,8 +33,10 @@ fn load(options: Options) -> Service {
 
 // The search runs on another thread, so that this one can go on receiving.
 fn Service.answer(self, request: Request) -> Text {
-  // No request can raise the operator's limit.
-  claim before Speller.suggest(_, _, _, steps) { steps <= @max_work }
+  // The search is for what was asked, and no request can raise the operator's limit.
+  claim before Speller.suggest(_, text, limit, steps) {
+    text == request.phrase and limit == request.limit and steps <= @max_work
+  }
 
   max_work = min(request.max_work else @max_work, @max_work)
   answer = tasks.limit_waits(max_delay, () => {

@@ -33,6 +33,8 @@ pub fn read(datagram: [u8]) -> Incoming {
   if document.root().get("phrase") is none { return :noise }
   request = document.root().decode_strict<Request>() catch e {
     id = document.at("id").decode<Id?>() catch _ { none }
+
+    // The message can quote the request, which may fill a datagram by itself.
     return :invalid(Refusal {
       id,
       error: :bad_request,

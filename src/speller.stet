@@ -45,6 +45,10 @@ pub fn Speller.suggest(self, text: Str, limit: Size, max_work: Size) -> Answer u
   claim result.work <= max_work
   claim result.suggestions.size <= limit
   claim result.is_complete == (Speller.search never failed)
+  claim every found in result.suggestions {
+    found.phrase.bytes == suggestion.edited(text.bytes, found.edits)
+      and suggestion.are_marked(found.phrase.bytes, found.edits, found.marks)
+  }
 
   typed = Phrase(text, @protected)
   var best = List<Candidate>(), work = Budget(max_work), is_complete = true

@@ -23,14 +23,14 @@ spec fn fit(edits: [Edit], size: Int) -> Bool {
 }
 
 // What a client gets by making the edits, from the last to the first.
-spec fn edited(typed: [u8], edits: [Edit]) -> [u8] {
+pub spec fn edited(typed: [u8], edits: [Edit]) -> [u8] {
   last = edits.last() else return typed
   if not (last.start <= last.end <= typed.size) { return [] }
   edited(typed[..last.start], edits[..edits.size - 1]) + last.text.bytes + typed[last.end..]
 }
 
 // Each edit has a mark, which begins where the edit has moved to and covers just its text.
-spec fn are_marked(text: [u8], edits: [Edit], marks: [Span]) -> Bool {
+pub spec fn are_marked(text: [u8], edits: [Edit], marks: [Span]) -> Bool {
   marks.size == edits.size and every i, mark in marks {
     mark.start == edits[i].start + edits[..i].sum(change => growth(change))
       and mark.end <= text.size
