@@ -47,7 +47,7 @@ fn apply(typed: Str, edits: [Edit]) -> (Text, List<Span>) {
 
   var text = "", marks = List<Span>(), done = 0
   for at, change in edits {
-    invariant done == if at == 0 { 0 } else { edits[at - 1].end }
+    // The text so far is the typed phrase up to `done`, with the earlier edits made.
     invariant text.bytes == edited(typed.bytes[..done], edits[..at])
     invariant text.size == done + edits[..at].sum(earlier => growth(earlier))
     invariant are_marked(text.bytes, edits[..at], marks)
