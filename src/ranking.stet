@@ -107,12 +107,15 @@ fn Path.extended(self, choice: Choice, cost: Int, lattice: Lattice, known: Vocab
 }
 
 // Paths that cut the letters differently can still come to the same words.
-type Token = known(WordId) | unknown(start: Size) | break_in_phrase
+type Token = known(WordId) | unknown(letters: [Char]) | break_in_phrase
 
 fn Path.tokens(self, lattice: Lattice) -> List<Token> {
+  from lattice
+
   var tokens = List<Token>()
   for piece in @pieces {
-    tokens.push(if piece.word is some(word) { :known(word) } else { :unknown(piece.start) })
+    letters = lattice.letters[piece.start..piece.end]
+    tokens.push(if piece.word is some(word) { :known(word) } else { :unknown(letters) })
     if lattice.is_break(piece.end) { tokens.push(:break_in_phrase) }
   }
 

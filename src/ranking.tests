@@ -40,4 +40,8 @@ expect ranked("rad hot", "red 1, hat 1", limit: 1) == ["660: rad>red, hot>hat"]
 // The extra x could belong to either word, but the phrase is offered once.
 expect ranked("bluexhats", "blue 1, hats 1") == ["560: bluexhats>blue hats"]
 
+// Either "xy" could be the one that's left, which also makes one phrase.
+expect ranked("abcd xy xy efgh", "abcdx 1, yefgh 1").filter(found => found.starts_with("1240"))
+  == ["1240: abcd xy>abcdx, efgh>yefgh"]
+
 expect ranked(each("", " 42 ", "zzz"), "red 1") == []
