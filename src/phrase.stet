@@ -9,6 +9,13 @@ pub type Phrase {
 } where every span in protected { span.end <= text.size }
 
 pub fn Phrase.new(text: Str, protected_codes: Codes) -> Phrase {
+  claim result.text == text
+  claim every span: Span {
+    if words.is_number(text.bytes, span) or protected_codes.find(text).has(span) {
+      words.cover(result.protected, span)
+    }
+  }
+
   protected = words.find_numbers(text) + protected_codes.find(text)
   free = words.find(text).filter(word => not protected.any(span => span.overlaps(word)))
   Phrase { text, protected, words: free }

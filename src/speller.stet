@@ -7,6 +7,7 @@ import ./ranking { Candidate }
 import ./suggestion { Suggestion }
 import ./trie { Trie }
 import ./vocabulary { Vocabulary }
+import ./words { Span }
 
 // The candidates are ranked again once lookups have done this many times the work of the last
 // ranking. So there's always a recent answer to fall back on, and ranking takes a small share.
@@ -48,6 +49,20 @@ pub fn Speller.suggest(self, text: Str, limit: Size, max_work: Size) -> Answer u
   claim every found in result.suggestions {
     found.phrase.bytes == suggestion.edited(text.bytes, found.edits)
       and suggestion.are_marked(found.phrase.bytes, found.edits, found.marks)
+  }
+
+  // Every word that's brought in is in the vocabulary.
+  claim every found in result.suggestions {
+    every change in found.edits { change.text.split(' ').all(word => @known.ids.has(word)) }
+  }
+
+  // Every number in the text comes through as it was typed, and so does every product code.
+  claim every found in result.suggestions {
+    every span: Span {
+      if words.is_number(text.bytes, span) or @protected.find(text).has(span) {
+        suggestion.survives(span, text.bytes, found.edits, found.phrase.bytes)
+      }
+    }
   }
 
   typed = Phrase(text, @protected)

@@ -82,7 +82,7 @@ spec fn shift(edits: [Edit], position: Int) -> Int {
 }
 
 // The bytes of `span` are still in `text`, unbroken, and moved only by the edits before them.
-spec fn survives(span: Span, typed: [u8], edits: [Edit], text: [u8]) -> Bool {
+pub spec fn survives(span: Span, typed: [u8], edits: [Edit], text: [u8]) -> Bool {
   moved = shift(edits, span.start)
   0 <= span.start + moved
     and span.end + moved <= text.size
@@ -133,7 +133,11 @@ pub fn Suggestion.of(typed: Phrase, known: Vocabulary, edits: [Edit], cost: Int)
 
   // Every number and product code comes through as it was typed.
   claim if result is some(made) {
-    every span in typed.protected { survives(span, typed.text.bytes, edits, made.phrase.bytes) }
+    every span: Span {
+      if words.cover(typed.protected, span) {
+        survives(span, typed.text.bytes, edits, made.phrase.bytes)
+      }
+    }
   }
 
   if not are_in_order(edits, typed.text.size) { return none }
@@ -142,8 +146,10 @@ pub fn Suggestion.of(typed: Phrase, known: Vocabulary, edits: [Edit], cost: Int)
     if not change.text.split(' ').all(word => known.ids.has(word)) { return none }
   }
 
-  prove every span in typed.protected {
-    survives(span, typed.text.bytes, edits, edited(typed.text.bytes, edits))
+  prove every span: Span {
+    if words.cover(typed.protected, span) {
+      survives(span, typed.text.bytes, edits, edited(typed.text.bytes, edits))
+    }
   } by {
     avoided_survives(span, typed.text.bytes, edits)
   }
