@@ -29,31 +29,92 @@ fn part_key(text: Str, part: Span) -> Text {
   "{unicode.name_key(words.normalize(text[part.start..part.end]))} "
 }
 
-// Reads a file that has one code on each line.
-pub fn parse(file: Str) -> Codes {
-  var codes = Codes {}
-  for line in file.trim_prefix("\u{feff}").lines() {
-    parts = find_parts(line)
-    var key = ""
-    for i, part in parts {
-      key.add(part_key(line, part))
-      edit is_whole = codes.is_whole.get_or_insert(key, false)
-      if i == parts.size - 1 { is_whole = true }
-    }
+fn part_keys(text: Str) -> List<Text> {
+  claim result.size == find_parts(text).size
+
+  find_parts(text).map(part => part_key(text, part))
+}
+
+spec fn joined(keys: [Text]) -> [u8] { keys.flat_map(key => key.bytes) }
+
+// The map has the parts' keys run together, and marks them as a whole code if they have to be one.
+spec fn has_row(is_whole: Map<Text, Bool>, keys: [Text], must_be_whole: Bool) -> Bool {
+  any row, whole in is_whole { row.bytes == joined(keys) and (whole or not must_be_whole) }
+}
+
+// A search that goes a part at a time gets to the end of this code, and sees that it's whole.
+spec fn Codes.lists(self, keys: [Text]) -> Bool {
+  every size in 1..=keys.size { has_row(@is_whole, keys[..size], size == keys.size) }
+}
+
+fn Codes.add(edit self, keys: [Text]) {
+  claim @lists(keys)
+  claim every other: List<Text> {
+    if (old self).lists(other) { @lists(other) }
   }
 
+  var key = ""
+  for i, part in keys {
+    invariant key.bytes == joined(keys[..i])
+    invariant every size in 1..=i { has_row(@is_whole, keys[..size], size == keys.size) }
+    invariant every row, whole in (old self).is_whole {
+      @is_whole.get(row) is some(now) and (now or not whole)
+    }
+
+    key.add(part)
+    edit is_whole = @is_whole.get_or_insert(key, false)
+    if i == keys.size - 1 { is_whole = true }
+  }
+}
+
+// Reads a file that has one code on each line.
+pub fn parse(file: Str) -> Codes {
+  claim every line in file.trim_prefix("\u{feff}").lines() { result.lists(part_keys(line)) }
+
+  var codes = Codes {}
+  for line in file.trim_prefix("\u{feff}").lines() { codes.add(part_keys(line)) }
   codes
+}
+
+spec fn has_place(found: [Span], first: Span, last: Span) -> Bool {
+  any span in found { span.start == first.start and span.end == last.end }
+}
+
+// Every listed code that begins at one of the first `count` parts is among those found.
+spec fn Codes.has_places(self, found: [Span], parts: [Span], keys: [Text], count: Int) -> Bool {
+  0 <= count <= parts.size == keys.size and every first in 0..count {
+    every last in first..parts.size {
+      if @lists(keys[first..=last]) { has_place(found, parts[first], parts[last]) }
+    }
+  }
 }
 
 // Returns every place where a code stands in `text`. The places may overlap.
 pub fn Codes.find(self, text: Str) -> List<Span> {
+  claim @has_places(result, find_parts(text), part_keys(text), find_parts(text).size)
+
   parts = find_parts(text)
-  keys = parts.map(part => part_key(text, part))
+  keys = part_keys(text)
   var found = List<Span>()
   for first in 0..parts.size {
+    invariant @has_places(found, parts, keys, first)
+
     var key = ""
     for last in first..parts.size {
+      invariant @has_places(found, parts, keys, first)
+      invariant key.bytes == joined(keys[first..last])
+      invariant every earlier in first..last {
+        if @lists(keys[first..=earlier]) { has_place(found, parts[first], parts[earlier]) }
+      }
+
       key.add(keys[last])
+      prove key.bytes == joined(keys[first..=last])
+      prove every later in last..parts.size {
+        if @lists(keys[first..=later]) { @is_whole.has(key) }
+      } by {
+        prove keys[first..=later][..last + 1 - first] == keys[first..=last]
+      }
+
       is_whole = @is_whole.get(key) else break
       if is_whole {
         found.push(Span { start: parts[first].start, end: parts[last].end })
@@ -62,4 +123,14 @@ pub fn Codes.find(self, text: Str) -> List<Span> {
   }
 
   found
+}
+
+// Wherever a text has the same row of parts as a line of the file, that place is found. How a text
+// is cut into parts, and which parts count as the same, are only tested.
+pub proof fn no_code_is_missed(file: Str, line: Str, text: Str, first: Size, last: Size) {
+  require file.trim_prefix("\u{feff}").lines().has(line)
+  require first <= last < part_keys(text).size, part_keys(text)[first..=last] == part_keys(line)
+  claim if parse(file) returns codes and codes.find(text) returns found {
+    has_place(found, find_parts(text)[first], find_parts(text)[last])
+  }
 }

@@ -16,3 +16,38 @@ expect found("ab", "table abs crab") == []
 // One code may begin another, or overlap it.
 expect found(each("rx\nrx pro\npro max", "pro max\nrx pro\nrx"), "rx pro max")
   == ["rx", "rx pro", "pro max"]
+
+// Codes are built from these. `typed` is another way to type the same thing.
+table Piece | listed: Str | typed: Str {
+  plain     | "Rx"        | "rX"
+  sharp     | "ß"         | "SS"
+  accent    | "É"         | "e\u{301}"
+  sigma     | "Σ"         | "ς"
+  hyphen    | "-"         | " -\u{a0}"
+  quote     | "'"         | "’"
+  plus      | "+"         | "+"
+  spaced    | "a b"       | "A\t\u{3000}b"
+}
+
+type Code = List<Piece> where it.size > 0
+
+test "a code is found whole, however it's typed and whatever is around it" (
+  code: Code,
+  other_lines: Text,
+  before: Text,
+  after: Text,
+) {
+  listed = code.map(piece => copy piece.listed).join("")
+  typed = unicode.trim(code.map(piece => copy piece.typed).join(""))
+  gap = each(" ", ",", "-", "7")
+  start = before.size + 1
+  expect parse("{other_lines}\n{listed}\n{other_lines}")
+    .find("{before}{gap}{typed}{gap}{after}")
+    .has(Span { start, end: start + typed.size })
+}
+
+test "any code is found where it's typed just as it's listed" (line: Text, before: Text) {
+  code = unicode.trim(line.replace("\n", " ").replace("\u{feff}", ""))
+  if code.is_empty() { return }
+  expect found(code, "{before} {code}").has(code)
+}
