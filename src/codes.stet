@@ -8,9 +8,17 @@ pub type Codes { is_whole: Map<Text, Bool> = Map() }
 
 // A part is a run of letters, or any other single character that isn't a space.
 fn find_parts(text: Str) -> List<Span> {
+  claim words.are_in_order(text, result) and every part in result { words.is_visible(text, part) }
+
   var parts = List<Span>(), is_in_letters = false
+  spec var done = 0
   for (at, char) in unicode.char_indices(text) {
+    invariant words.are_in_order(text, parts)
+    invariant every part in parts { part.end <= done and words.is_visible(text, part) }
+
     end = at + char.utf8_size()
+    prove at == done and words.char_at(text, at) == char and text.is_boundary(end)
+    spec done = end
     continues = is_in_letters and (unicode.is_letter(char) or words.is_mark(char))
     if continues {
       parts[parts.size - 1].end = end
@@ -91,6 +99,7 @@ spec fn Codes.has_places(self, found: [Span], parts: [Span], keys: [Text], count
 
 // Returns every place where a code stands in `text`. The places may overlap.
 pub fn Codes.find(self, text: Str) -> List<Span> {
+  claim every span in result { words.is_visible(text, span) }
   claim @has_places(result, find_parts(text), part_keys(text), find_parts(text).size)
 
   parts = find_parts(text)

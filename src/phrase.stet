@@ -7,6 +7,14 @@ pub type Phrase {
   pub readonly protected: List<Span>,  // the numbers and the product codes
   pub readonly words: List<Span>,      // the words that have no part in those
 } where every span in protected { span.end <= text.size }
+  claim words.are_in_order(@text, @words)
+  claim every span in @protected { words.is_visible(@text, span) }
+  claim every word in @words { is_clear(@protected, word.start, word.end) }
+
+// No protected byte is between these positions.
+pub spec fn is_clear(protected: [Span], start: Int, end: Int) -> Bool {
+  every span in protected { end <= span.start or span.end <= start }
+}
 
 pub fn Phrase.new(text: Str, protected_codes: Codes) -> Phrase {
   claim result.text == text
@@ -34,5 +42,11 @@ pub fn Phrase.gap_after(self, index: Int) -> Str {
 // Whether just spaces lead from this word to another. Only then can the two be joined, or count as
 // a pair.
 pub fn Phrase.runs_on_after(self, index: Int) -> Bool {
-  index + 1 < @words.size and @gap_after(index).char_list().all(char => char.is_space())
+  // Joining them can't swallow a number or a code.
+  claim if result {
+    0 <= index < @words.size - 1
+      and is_clear(@protected, @words[index].start, @words[index + 1].end)
+  }
+
+  index + 1 < @words.size and words.is_all_spaces(@gap_after(index))
 }

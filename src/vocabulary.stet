@@ -22,6 +22,12 @@ pub type Vocabulary {
   pub readonly rarest_cost: Int,
   pub readonly skipped_lines: Int,
 }
+  claim are_listed(@entries, @ids)
+
+// Each spelling is a single word that can be looked up.
+spec fn are_listed(entries: [Entry], ids: Map<Text, WordId>) -> Bool {
+  every entry in entries { ids.has(entry.spelling) and not entry.spelling.has(' ') }
+}
 
 pub type FileError = bad_line(Int) | no_words
 
@@ -63,9 +69,18 @@ fn cost_of_share(part: i128, whole: i128) -> Int {
 // entries such as "mp3" and "<s>", so those are skipped, as is a pair whose words aren't both
 // listed.
 pub fn parse(file: Str) -> Vocabulary {
+  // It has no word that wasn't read from the file.
+  claim if succeeds and parse_lines(file) returns read_in {
+    every word, _ in result.ids { read_in.singles.any(single => single.0 == word) }
+  }
+
   lines = parse_lines(file)
   var counts = Map<Text, i128>(), total = i128(0), skipped_lines = 0
   for (word, count) in lines.singles {
+    invariant every counted, _ in counts {
+      not counted.has(' ') and lines.singles.any(single => single.0 == counted)
+    }
+
     if words.is_one_word(word) {
       counts.get_or_insert(word, 0) += i128(count)
       total += i128(count)
@@ -76,6 +91,8 @@ pub fn parse(file: Str) -> Vocabulary {
 
   var entries = List<Entry>(), ids = Map<Text, WordId>()
   for spelling in counts.keys().sorted() {
+    invariant are_listed(entries, ids) and every word, _ in ids { counts.has(word) }
+
     cost = cost_of_share(counts[spelling], total)
     ids[spelling] = WordId(entries.size)
     entries.push(Entry { spelling, cost, best_cost: cost })
@@ -95,6 +112,8 @@ pub fn parse(file: Str) -> Vocabulary {
 
   var pair_costs = Map<(WordId, WordId), Int>()
   for (before, after), count in pair_counts {
+    invariant are_listed(entries, ids)
+
     // The pairs may have been counted in more text than the words were.
     uses = max(counts[entries[Int(before)].spelling], followers[Int(before)])
     cost = cost_of_share(count, uses)

@@ -25,11 +25,41 @@ fn is_numeral(char: Char) -> Bool {
 // invisible joiners of Persian and other scripts.
 fn is_joiner(char: Char) -> Bool { char is '\'' | '’' | '-' | '\u{200c}' | '\u{200d}' }
 
+// The spans are inside the text, in order and apart, and each has one whole character or more.
+pub spec fn are_in_order(text: [u8], spans: [Span]) -> Bool {
+  (every span in spans {
+    span.start < span.end <= text.size
+      and text.is_boundary(span.start)
+      and text.is_boundary(span.end)
+  })
+    and every j in 0..spans.size {
+      every i in 0..j { spans[i].end <= spans[j].start }
+    }
+}
+
 // Returns the words of a text, in order.
 pub fn find(text: Str) -> List<Span> {
+  claim are_in_order(text, result)
+  claim every word in result {
+    every at in word.start..word.end { text[at] != ' ' }
+  }
+
   var found = List<Span>(), joins_at: Int? = none
+  spec var done = 0
   for (at, char) in unicode.char_indices(text) {
+    invariant are_in_order(text, found) and every word in found { word.end <= done }
+    invariant every word in found {
+      every i in word.start..word.end { text[i] != ' ' }
+    }
+
+    invariant if joins_at is some(joint) and found.last() is some(word) {
+      joint <= done and every i in word.end..joint { text[i] != ' ' }
+    }
+
     end = at + char.utf8_size()
+    prove at == done and text.is_boundary(at) and text.is_boundary(end)
+    prove char == ' ' or every i in at..end { text[i] != ' ' }
+    spec done = end
     is_letter = unicode.is_letter(char)
     if edit found.last() is some(word) {
       follows = word.end == at
@@ -47,7 +77,11 @@ pub fn find(text: Str) -> List<Span> {
   found
 }
 
-pub fn is_one_word(text: Str) -> Bool { find(text) == [Span { start: 0, end: text.size }] }
+pub fn is_one_word(text: Str) -> Bool {
+  claim if result { not text.has(' ') }
+
+  find(text) == [Span { start: 0, end: text.size }]
+}
 
 // The character that begins at a byte of a text, if one does.
 pub spec fn char_at(text: [u8], at: Int) -> Char? {
@@ -72,6 +106,31 @@ pub spec fn is_number(text: [u8], span: Span) -> Bool {
     and every at in span.start..span.end { not is_space_at(text, at) }
 }
 
+// The span is inside the text, and begins with a character that isn't a space.
+pub spec fn is_visible(text: [u8], span: Span) -> Bool {
+  span.start < span.end <= text.size
+    and char_at(text, span.start) is some(char)
+    and not char.is_space()
+}
+
+pub fn is_all_spaces(text: Str) -> Bool {
+  claim if result {
+    every at in 0..text.size { char_at(text, at) is none or is_space_at(text, at) }
+  }
+
+  spec var done = 0
+  for (at, char) in unicode.char_indices(text) {
+    invariant every i in 0..done { char_at(text, i) is none or is_space_at(text, i) }
+
+    prove at == done and char_at(text, at) == char
+    spec done = at + char.utf8_size()
+    prove every i in at + 1..done { char_at(text, i) is none }
+    if not char.is_space() { return false }
+  }
+
+  true
+}
+
 pub spec fn cover(spans: [Span], part: Span) -> Bool {
   any span in spans { span.start <= part.start and part.end <= span.end }
 }
@@ -79,6 +138,8 @@ pub spec fn cover(spans: [Span], part: Span) -> Bool {
 // Returns each stretch between spaces that has a numeral in it. Taking the whole stretch keeps a
 // number together with its sign, its unit or the rest of its model name.
 pub fn find_numbers(text: Str) -> List<Span> {
+  claim every span in result { is_visible(text, span) }
+
   // No number is missed.
   claim every span: Span {
     if is_number(text, span) { cover(result, span) }
@@ -88,6 +149,13 @@ pub fn find_numbers(text: Str) -> List<Span> {
   spec var done = 0
   for (at, char) in unicode.char_indices(text) {
     invariant start <= done <= text.size
+    invariant every span in found { is_visible(text, span) }
+    invariant if start == done {
+      not has_numeral
+    } else {
+      is_visible(text, Span { start, end: done })
+    }
+
     invariant has_numeral or every i in start..done { not is_numeral_at(text, i) }
     invariant every span: Span {
       if is_number(text, span) and span.start < start { cover(found, span) }
