@@ -28,6 +28,58 @@ pub type Lattice {
   runs_on: List<Bool> = [],                     // for each typed word
   seen: Set<(Size, Size, WordId)> = Set(),
 }
+  claim @letters.size == @owners.size == @pieces.size
+  claim @phrase.words.size == @as_typed.size == @runs_on.size
+  claim counts_up(@owners, @phrase.words.size)
+  claim every index, typed in @as_typed { is_whole_word(@owners, typed, index) }
+  claim every index, runs_on in @runs_on {
+    if runs_on { is_clear_between(@phrase, index, index + 1) }
+  }
+  claim are_sound(@phrase, @owners, @pieces)
+
+// The owners go from the first of `count` words to the last, and skip none.
+pub spec fn counts_up(owners: [Size], count: Int) -> Bool {
+  (if owners.is_empty() {
+    count == 0
+  } else {
+    owners[0] == 0 and owners[owners.size - 1] == count - 1
+  })
+    and (every at in 1..owners.size { owners[at] <= owners[at - 1] + 1 })
+    and every later in 0..owners.size {
+      every at in 0..later { owners[at] <= owners[later] }
+    }
+}
+
+// The piece has just the letters of the typed word with this index.
+spec fn is_whole_word(owners: [Size], piece: Piece, index: Int) -> Bool {
+  piece.start < piece.end <= owners.size
+    and owners[piece.start] == index
+    and owners[piece.end - 1] == index
+    and (piece.start == 0 or owners[piece.start - 1] < index)
+    and (piece.end == owners.size or owners[piece.end] > index)
+}
+
+// No number or code is among the typed words from `first` to `last`.
+pub spec fn is_clear_between(typed: Phrase, first: Int, last: Int) -> Bool {
+  0 <= first <= last < typed.words.size
+    and phrase.is_clear(typed.protected, typed.words[first].start, typed.words[last].end)
+}
+
+// The piece either keeps one typed word, or puts a vocabulary word where nothing is protected.
+pub spec fn is_sound(typed: Phrase, owners: [Size], piece: Piece) -> Bool {
+  piece.start < piece.end <= owners.size
+    and if piece.is_as_typed {
+      is_whole_word(owners, piece, owners[piece.start])
+    } else {
+      piece.word is not none and is_clear_between(typed, owners[piece.start], owners[piece.end - 1])
+    }
+}
+
+spec fn are_sound(typed: Phrase, owners: [Size], pieces: [List<Piece>]) -> Bool {
+  every start in 0..pieces.size {
+    every piece in pieces[start] { piece.start == start and is_sound(typed, owners, piece) }
+  }
+}
 
 // An unknown word costs more than any one word that's within its allowance of typos.
 fn unknown_word_cost(known: Vocabulary, letter_count: Int) -> Int {
@@ -36,8 +88,20 @@ fn unknown_word_cost(known: Vocabulary, letter_count: Int) -> Int {
 
 // Begins with just the phrase as it was typed.
 pub fn Lattice.new(take phrase: Phrase, known: Vocabulary) -> Lattice {
+  claim result.phrase == old phrase
+
   var lattice = Lattice { phrase }
   for index in 0..lattice.phrase.words.size {
+    invariant lattice.letters.size == lattice.owners.size == lattice.pieces.size
+    invariant index == lattice.as_typed.size == lattice.runs_on.size
+    invariant counts_up(lattice.owners, index)
+    invariant every i, typed in lattice.as_typed { is_whole_word(lattice.owners, typed, i) }
+    invariant every i, runs_on in lattice.runs_on {
+      if runs_on { is_clear_between(lattice.phrase, i, i + 1) }
+    }
+
+    invariant are_sound(lattice.phrase, lattice.owners, lattice.pieces)
+
     spelling = words.normalize(lattice.phrase.word(index))
     start = lattice.letters.size
     lattice.letters.append(spelling.char_list())
@@ -105,12 +169,22 @@ pub fn Lattice.plan(self) -> List<Lookup> {
 
 // Returns the furthest that a lookup's pieces can end.
 fn Lattice.reach(self, lookup: Lookup) -> Size {
+  claim lookup.start < result <= @letters.size
+  claim is_clear_between(@phrase, @owners[lookup.start], @owners[result - 1])
+
   var last = @owners[lookup.start]
-  while lookup.typos < 2 and @runs_on[last] { last += 1 }
+  while lookup.typos < 2 and @runs_on[last] {
+    invariant is_clear_between(@phrase, @owners[lookup.start], last)
+
+    last += 1
+  }
+
   @as_typed[last].end
 }
 
 pub fn Lattice.look_up(edit self, lookup: Lookup, index: Trie, edit work: Budget) {
+  claim @phrase == old @phrase
+
   Lookup { start, typos } = lookup
   for found in index.matches(@letters[start..@reach(lookup)], typos, edit work) {
     work.spend(1)

@@ -64,6 +64,7 @@ fn Trie.walk(
   edit work: Budget,
 ) {
   require at <= letters.size
+  claim every each in found { (old found).has(each) or 1 <= each.size <= letters.size }
   claim terminates
   decreases letters.size - at + typos
 
@@ -100,6 +101,10 @@ fn Trie.walk(
 // wrong, missing or extra letter, or a swap of two neighbors. Each node that's visited costs a
 // step.
 pub fn Trie.matches(self, letters: [Char], typos: Size, edit work: Budget) -> Set<Match> {
+  claim if succeeds {
+    every each in result { 1 <= each.size <= letters.size }
+  }
+
   var found = Set<Match>()
   @walk(@nodes[0], letters, 0, typos, edit found, edit work)
   found
