@@ -81,6 +81,8 @@ spec fn are_sound(typed: Phrase, owners: [Size], pieces: [List<Piece>]) -> Bool 
   }
 }
 
+pub spec fn Lattice.allows(self, piece: Piece) -> Bool { is_sound(@phrase, @owners, piece) }
+
 // An unknown word costs more than any one word that's within its allowance of typos.
 fn unknown_word_cost(known: Vocabulary, letter_count: Int) -> Int {
   known.rarest_cost + 150 + 100 * letter_count

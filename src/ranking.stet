@@ -3,6 +3,7 @@
 // in their final order, and wastes almost nothing on others.
 import ./budget { Budget }
 import ./lattice { Lattice, Piece }
+import ./phrase { Phrase }
 import ./suggestion { Edit }
 import ./vocabulary { Vocabulary, WordId }
 
@@ -61,14 +62,29 @@ fn Fork.cost_after(self, before: WordId?, known: Vocabulary, edit work: Budget) 
   best
 }
 
+// The choices are pieces of the lattice that begin at `start`.
+spec fn start_at(choices: [Choice], start: Int, lattice: Lattice) -> Bool {
+  every choice in choices { choice.piece.start == start and lattice.allows(choice.piece) }
+}
+
+spec fn are_sound(forks: [Fork], lattice: Lattice) -> Bool {
+  every start, fork in forks { start_at(fork.choices, start, lattice) }
+}
+
 fn find_forks(lattice: Lattice, known: Vocabulary, edit work: Budget) -> List<Fork> {
+  claim if succeeds { are_sound(result, lattice) }
+
   size = lattice.letters.size
   work.spend(size)
   var forks = List.filled(size, Fork {})
   forks.push(Fork { cheapest: 0 })
   for start in reverse 0..size {
+    invariant are_sound(forks, lattice)
+
     var choices = List<Choice>()
     for piece in lattice.pieces[start] {
+      invariant start_at(choices, start, lattice)
+
       ahead =
         forks[piece.end].cost_after(context_after(lattice, piece), known, edit work) else continue
       choices.push(Choice { piece, ahead })
@@ -86,6 +102,15 @@ data Path {
   cost: Int = 0,
   total: Int,       // with the cheapest way of finishing
   text: Text = "",  // as the suggestion would have it, from its first word
+}
+
+// Where a chain has got to.
+spec fn end_of(pieces: [Piece]) -> Int { pieces.last()?.end else 0 }
+
+spec fn is_chain(pieces: [Piece], lattice: Lattice) -> Bool {
+  every i, piece in pieces {
+    lattice.allows(piece) and piece.start == if i == 0 { 0 } else { pieces[i - 1].end }
+  }
 }
 
 // Ties go to the text that comes first, byte by byte. Going on from a path can't lower its total or
@@ -124,8 +149,22 @@ fn Path.tokens(self, lattice: Lattice) -> List<Token> {
 
 // Each edit replaces whole typed words, and as few of them as it can.
 fn Path.edits(self, lattice: Lattice, known: Vocabulary) -> List<Edit> {
+  proved require is_chain(@pieces, lattice)
+  claim suggestion.are_allowed(result, lattice.phrase, known)
+
   var edits = List<Edit>()
-  for piece in @pieces {
+  for i, piece in @pieces {
+    spec at = end_of(@pieces[..i])
+
+    invariant suggestion.are_allowed(edits, lattice.phrase, known)
+    invariant every change in edits {
+      at > 0 and change.end <= lattice.phrase.words[lattice.owners[at - 1]].end
+    }
+
+    // A word that has been split has an edit already, which the next piece adds to.
+    invariant lattice.is_boundary(at)
+      or (edits.last() is some(open) and open.end == lattice.phrase.words[lattice.owners[at]].end)
+
     if piece.is_as_typed { continue }
     end = lattice.phrase.words[lattice.owners[piece.end - 1]].end
     if lattice.is_boundary(piece.start) {
@@ -151,6 +190,10 @@ fn cost_as_typed(lattice: Lattice, known: Vocabulary) -> Int {
   cost
 }
 
+pub spec fn are_allowed(candidates: [Candidate], typed: Phrase, known: Vocabulary) -> Bool {
+  every candidate in candidates { suggestion.are_allowed(candidate.edits, typed, known) }
+}
+
 // Returns up to `limit` candidates that cost less than the phrase as typed, with the best first.
 pub fn rank(
   lattice: Lattice,
@@ -158,6 +201,10 @@ pub fn rank(
   limit: Size,
   edit work: Budget,
 ) -> List<Candidate> {
+  claim if succeeds {
+    result.size <= limit and are_allowed(result, lattice.phrase, known)
+  }
+
   forks = find_forks(lattice, known, edit work)
   best = forks[0].cheapest else panic("the phrase as typed leads to the end")
   ceiling = min(best + max_gap, cost_as_typed(lattice, known) - 1)
@@ -165,6 +212,9 @@ pub fn rank(
   var candidates = List<Candidate>(), queue = Heap<Path>(), visited = Set<(Size, List<Token>)>()
   if best <= ceiling { queue.push(Path { total: best }, is_before) }
   while candidates.size < limit and queue.pop(is_before) is some(path) {
+    invariant every waiting in queue.items() { is_chain(waiting.pieces, lattice) }
+    invariant are_allowed(candidates, lattice.phrase, known)
+
     at = path.pieces.last()?.end else 0
     work.spend(path_steps + path.pieces.size + forks[at].choices.size)
     if not visited.add((at, path.tokens(lattice))) { continue }
@@ -174,6 +224,8 @@ pub fn rank(
 
     before = if path.pieces.last() is some(last) { context_after(lattice, last) } else { none }
     for choice in forks[at].choices {
+      invariant every waiting in queue.items() { is_chain(waiting.pieces, lattice) }
+
       cost = path.cost + piece_cost(known, before, choice.piece)
       if cost + choice.ahead > ceiling { continue }
       work.spend(path_steps + path.pieces.size)

@@ -1,5 +1,4 @@
 import ./codes
-import ./phrase { Phrase }
 import ./trie { Trie }
 import ./vocabulary
 

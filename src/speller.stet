@@ -29,9 +29,15 @@ pub data Answer {
 // before that, so more work never makes the first candidate worse.
 fn Speller.search(self, typed: Phrase, limit: Size, edit best: List<Candidate>, edit work: Budget)
     fails OutOfWork {
+  proved require best.is_empty()
+  claim best.size <= limit and ranking.are_allowed(best, typed, @known)
+
   var lattice = Lattice(typed, @known), rank_at = 0
   lookups = lattice.plan()
   for at, lookup in lookups {
+    invariant lattice.phrase == typed
+    invariant best.size <= limit and ranking.are_allowed(best, typed, @known)
+
     lattice.look_up(lookup, @index, edit work)
     if work.spent >= rank_at or at == lookups.size - 1 {
       spent_before = work.spent
@@ -50,6 +56,9 @@ pub fn Speller.suggest(self, text: Str, limit: Size, max_work: Size) -> Answer u
     found.phrase.bytes == suggestion.edited(text.bytes, found.edits)
       and suggestion.are_marked(found.phrase.bytes, found.edits, found.marks)
   }
+
+  // The search never proposes edits that are refused, which would leave the request unanswered.
+  claim Suggestion.of never returned none
 
   // Every word that's brought in is in the vocabulary.
   claim every found in result.suggestions {

@@ -114,8 +114,22 @@ proof fn avoided_survives(span: Span, typed: [u8], edits: [Edit]) {
   }
 }
 
+// The edits fit the phrase, leave its numbers and codes alone, and bring in only listed words.
+pub spec fn are_allowed(edits: [Edit], typed: Phrase, known: Vocabulary) -> Bool {
+  fit(edits, typed.text.size) and every change in edits {
+    phrase.is_clear(typed.protected, change.start, change.end)
+      and has_only_listed(change.text, known)
+  }
+}
+
+pub spec fn has_only_listed(text: Str, known: Vocabulary) -> Bool {
+  text.split(' ').all(word => known.ids.has(word))
+}
+
 // Returns none if the edits break a rule.
 pub fn Suggestion.of(typed: Phrase, known: Vocabulary, edits: [Edit], cost: Int) -> Suggestion? {
+  claim (result is not none) == are_allowed(edits, typed, known)
+
   // The edits turn the typed phrase into exactly the suggestion, and each mark is on its edit's
   // text.
   claim if result is some(made) {
