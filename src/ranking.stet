@@ -25,7 +25,13 @@ data Fork {
   rivals: List<Choice> = [],  // the choices that could beat that, after the right word
 }
 
+spec fn price(known: Vocabulary, before: WordId?, piece: Piece) -> Int {
+  piece.cost + if piece.word is some(word) { known.cost_in_context(before, word) } else { 0 }
+}
+
 fn piece_cost(known: Vocabulary, before: WordId?, piece: Piece) -> Int {
+  claim result == price(known, before, piece)
+
   word = piece.word else return piece.cost
   piece.cost
     + if before is some(previous) {
@@ -40,7 +46,24 @@ fn context_after(lattice: Lattice, piece: Piece) -> WordId? {
   if lattice.is_break(piece.end) { none } else { piece.word }
 }
 
+// After this word, no choice here finishes for less than `cost`.
+spec fn Fork.costs_at_least(self, cost: Int, before: WordId?, known: Vocabulary) -> Bool {
+  every choice in @choices { cost <= price(known, before, choice.piece) + choice.ahead }
+}
+
+// Only a rival ever beats `cheapest`.
+spec fn Fork.has_its_rivals(self, known: Vocabulary) -> Bool {
+  cheapest = @cheapest else return true
+  @costs_at_least(cheapest, none, known) and every choice in @choices {
+    @rivals.has(choice) or every before: WordId? {
+      cheapest <= price(known, before, choice.piece) + choice.ahead
+    }
+  }
+}
+
 fn Fork.new(take choices: List<Choice>, known: Vocabulary) -> Fork {
+  claim result.choices == old choices and result.has_its_rivals(known)
+
   cheapest = choices.map(choice => piece_cost(known, none, choice.piece) + choice.ahead).min()
     else return Fork {}
   rivals = choices.filter(choice => {
@@ -53,6 +76,10 @@ fn Fork.new(take choices: List<Choice>, known: Vocabulary) -> Fork {
 
 // Returns the least that finishing from here can cost, or none if nothing leads to the end.
 fn Fork.cost_after(self, before: WordId?, known: Vocabulary, edit work: Budget) -> Int? {
+  proved require @has_its_rivals(known)
+  claim if succeeds and result is some(cost) { @costs_at_least(cost, before, known) }
+  claim if succeeds and @rivals.is_empty() { result == @cheapest }
+
   work.spend(1 + @rivals.size)
   var best = try @cheapest
   for rival in @rivals {
@@ -62,28 +89,39 @@ fn Fork.cost_after(self, before: WordId?, known: Vocabulary, edit work: Budget) 
   best
 }
 
-// The choices are pieces of the lattice that begin at `start`.
-spec fn start_at(choices: [Choice], start: Int, lattice: Lattice) -> Bool {
-  every choice in choices { choice.piece.start == start and lattice.allows(choice.piece) }
+// The choice's `ahead` is no more than any way of going on from it, and is 0 at the end.
+spec fn is_sound(choice: Choice, forks: [Fork], lattice: Lattice, known: Vocabulary) -> Bool {
+  lattice.allows(choice.piece)
+    and forks.get(choice.piece.end) is some(next)
+    and next.costs_at_least(choice.ahead, context_after(lattice, choice.piece), known)
+    and (choice.piece.end < lattice.letters.size or choice.ahead == 0)
 }
 
-spec fn are_sound(forks: [Fork], lattice: Lattice) -> Bool {
-  every start, fork in forks { start_at(fork.choices, start, lattice) }
+spec fn are_sound(forks: [Fork], lattice: Lattice, known: Vocabulary) -> Bool {
+  forks.size == lattice.letters.size + 1 and every start, fork in forks {
+    fork.has_its_rivals(known) and every choice in fork.choices {
+      choice.piece.start == start and is_sound(choice, forks, lattice, known)
+    }
+  }
 }
 
 fn find_forks(lattice: Lattice, known: Vocabulary, edit work: Budget) -> List<Fork> {
-  claim if succeeds { are_sound(result, lattice) }
+  claim if succeeds { are_sound(result, lattice, known) }
 
   size = lattice.letters.size
   work.spend(size)
   var forks = List.filled(size, Fork {})
   forks.push(Fork { cheapest: 0 })
   for start in reverse 0..size {
-    invariant are_sound(forks, lattice)
+    invariant are_sound(forks, lattice, known)
+    invariant every earlier in 0..start { forks[earlier].choices.is_empty() }
+    invariant forks[size] == Fork { cheapest: 0 }
 
     var choices = List<Choice>()
     for piece in lattice.pieces[start] {
-      invariant start_at(choices, start, lattice)
+      invariant every choice in choices {
+        choice.piece.start == start and is_sound(choice, forks, lattice, known)
+      }
 
       ahead =
         forks[piece.end].cost_after(context_after(lattice, piece), known, edit work) else continue

@@ -23,6 +23,14 @@ pub type Vocabulary {
   pub readonly skipped_lines: Int,
 }
   claim are_listed(@entries, @ids)
+  claim has_best_costs(@entries, @pair_costs)
+
+// No word ever costs less than its `best_cost`.
+spec fn has_best_costs(entries: [Entry], pair_costs: Map<(WordId, WordId), Int>) -> Bool {
+  (every entry in entries { entry.best_cost <= entry.cost }) and every pair, cost in pair_costs {
+    entries.get(Int(pair.1)) is some(entry) and entry.best_cost <= cost
+  }
+}
 
 // Each spelling is a single word that can be looked up.
 spec fn are_listed(entries: [Entry], ids: Map<Text, WordId>) -> Bool {
@@ -92,6 +100,7 @@ pub fn parse(file: Str) -> Vocabulary {
   var entries = List<Entry>(), ids = Map<Text, WordId>()
   for spelling in counts.keys().sorted() {
     invariant are_listed(entries, ids) and every word, _ in ids { counts.has(word) }
+    invariant every entry in entries { entry.best_cost <= entry.cost }
 
     cost = cost_of_share(counts[spelling], total)
     ids[spelling] = WordId(entries.size)
@@ -112,7 +121,7 @@ pub fn parse(file: Str) -> Vocabulary {
 
   var pair_costs = Map<(WordId, WordId), Int>()
   for (before, after), count in pair_counts {
-    invariant are_listed(entries, ids)
+    invariant are_listed(entries, ids) and has_best_costs(entries, pair_costs)
 
     // The pairs may have been counted in more text than the words were.
     uses = max(counts[entries[Int(before)].spelling], followers[Int(before)])
@@ -127,7 +136,17 @@ pub fn parse(file: Str) -> Vocabulary {
 
 pub fn Vocabulary.entry(self, word: WordId) -> read Entry { @entries[Int(word)] }
 
+// What a word costs, after another or with none before it.
+pub spec fn Vocabulary.cost_in_context(self, before: WordId?, word: WordId) -> Int {
+  claim if @entries.get(Int(word)) is some(entry) { entry.best_cost <= result }
+
+  if before is some(first) and @pair_costs.get((first, word)) is some(cost) { return cost }
+  @entries.get(Int(word))?.cost else 0
+}
+
 // A listed pair can only make its second word cheaper.
 pub fn Vocabulary.cost_after(self, before: WordId, word: WordId) -> Int {
+  claim result == @cost_in_context(before, word)
+
   @pair_costs.get((before, word)) else @entry(word).cost
 }
