@@ -31,6 +31,9 @@ pub fn Phrase.new(text: Str, protected_codes: Codes) -> Phrase {
 
 pub fn Phrase.word(self, index: Int) -> Str { @text[@words[index].start..@words[index].end] }
 
+// Where a word begins. One past the last begins at the end of the text.
+pub spec fn Phrase.start_of(self, index: Int) -> Int { @words.get(index)?.start else @text.size }
+
 // Returns what comes before the first word, or the whole text if there's no word.
 pub fn Phrase.opening(self) -> Str { @text[..@words.first()?.start else @text.size] }
 

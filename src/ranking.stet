@@ -161,7 +161,43 @@ fn spelling(known: Vocabulary, piece: Piece) -> Str {
   known.entry(piece.word else panic("an unknown word is only kept as typed")).spelling
 }
 
+// The word that a piece stands for in the suggestion, and the gap after it.
+spec fn written(piece: Piece, lattice: Lattice, known: Vocabulary) -> [u8] {
+  if not lattice.allows(piece) { return [] }
+  typed = lattice.phrase.text.bytes
+  owner = lattice.owners[piece.end - 1]
+  span = lattice.phrase.words[owner]
+  word = if piece.is_as_typed {
+    typed[span.start..span.end]
+  } else if piece.word is some(id) and known.entries.get(Int(id)) is some(entry) {
+    entry.spelling.bytes
+  } else {
+    []
+  }
+
+  word
+    + if lattice.is_boundary(piece.end) {
+      typed[span.end..lattice.phrase.start_of(owner + 1)]
+    } else {
+      " ".bytes
+    }
+}
+
+spec fn wording(pieces: [Piece], lattice: Lattice, known: Vocabulary) -> [u8] {
+  pieces.flat_map(piece => written(piece, lattice, known))
+}
+
+// The suggestion that begins with this wording.
+spec fn with_opening(text: [u8], typed: Phrase) -> [u8] {
+  typed.text.bytes[..typed.start_of(0)] + text
+}
+
 fn Path.extended(self, choice: Choice, cost: Int, lattice: Lattice, known: Vocabulary) -> Path {
+  proved require lattice.allows(choice.piece)
+  claim result.pieces == @pieces + [choice.piece]
+  claim result.cost == cost and result.total == cost + choice.ahead
+  claim result.text.bytes == @text.bytes + written(choice.piece, lattice, known)
+
   piece = choice.piece
   owner = lattice.owners[piece.end - 1]
   word = if piece.is_as_typed { lattice.phrase.word(owner) } else { spelling(known, piece) }
@@ -188,8 +224,14 @@ fn Path.tokens(self, lattice: Lattice) -> List<Token> {
 // Each edit replaces whole typed words, and as few of them as it can.
 fn Path.edits(self, lattice: Lattice, known: Vocabulary) -> List<Edit> {
   proved require is_chain(@pieces, lattice)
+  proved require end_of(@pieces) == lattice.letters.size
   claim suggestion.are_allowed(result, lattice.phrase, known)
 
+  // The edits give just the text that the path was ranked by.
+  claim suggestion.edited(lattice.phrase.text.bytes, result)
+    == with_opening(wording(@pieces, lattice, known), lattice.phrase)
+
+  spec typed = lattice.phrase.text.bytes
   var edits = List<Edit>()
   for i, piece in @pieces {
     spec at = end_of(@pieces[..i])
@@ -202,6 +244,14 @@ fn Path.edits(self, lattice: Lattice, known: Vocabulary) -> List<Edit> {
     // A word that has been split has an edit already, which the next piece adds to.
     invariant lattice.is_boundary(at)
       or (edits.last() is some(open) and open.end == lattice.phrase.words[lattice.owners[at]].end)
+    invariant with_opening(wording(@pieces[..i], lattice, known), lattice.phrase)
+      == if at == lattice.letters.size {
+        suggestion.edited(typed, edits)
+      } else if lattice.is_boundary(at) {
+        suggestion.edited(typed[..lattice.phrase.words[lattice.owners[at]].start], edits)
+      } else {
+        suggestion.edited(typed[..lattice.phrase.words[lattice.owners[at]].end], edits) + " ".bytes
+      }
 
     if piece.is_as_typed { continue }
     end = lattice.phrase.words[lattice.owners[piece.end - 1]].end
