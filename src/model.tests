@@ -157,6 +157,31 @@ test "the speller agrees with the model, whatever the order of the file" (seed: 
   expect speller_for(world.lines().reversed()).suggest(world.phrase(), limit, plenty) == answer
 }
 
+// With equal counts and no pairs, most suggestions tie with another.
+fn make_level_world(seed: u32) -> World {
+  var world = make_world(seed)
+  world.pairs.clear()
+  for word in world.counts.keys() { world.counts[word] = 1 }
+  world
+}
+
+test "a limit that falls inside a tie keeps the phrases that come first" (seed: u32) {
+  world = make_level_world(seed)
+  var lines = world.lines(), rng = random.new(seed)
+  rng.shuffle(edit lines)
+  speller = speller_for(lines)
+  expected = world.suggestions(5)
+  for limit in 1..=5 {
+    found = speller.suggest(world.phrase(), limit, plenty).suggestions
+    expect found.map(each => (each.cost, copy each.phrase)) == expected.first_items(limit)
+  }
+}
+
+test "the level worlds often have a tie for a limit to cut" {
+  results = List.filled_by(200, seed => make_level_world(u32(seed)).suggestions(6))
+  expect results.count(found => found.chunks_by(each => each.0).any(tied => tied.size > 1)) > 80
+}
+
 test "more work never makes the first suggestion worse" (seed: u32) {
   world = make_world(seed)
   speller = speller_for(world.lines())

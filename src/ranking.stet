@@ -106,7 +106,9 @@ spec fn are_sound(forks: [Fork], lattice: Lattice, known: Vocabulary) -> Bool {
 }
 
 fn find_forks(lattice: Lattice, known: Vocabulary, edit work: Budget) -> List<Fork> {
-  claim if succeeds { are_sound(result, lattice, known) }
+  claim if succeeds {
+    are_sound(result, lattice, known) and result[lattice.letters.size].cheapest == 0
+  }
 
   size = lattice.letters.size
   work.spend(size)
@@ -282,6 +284,52 @@ pub spec fn are_allowed(candidates: [Candidate], typed: Phrase, known: Vocabular
   every candidate in candidates { suggestion.are_allowed(candidate.edits, typed, known) }
 }
 
+// The order of suggestions: by cost, and then by phrase, byte by byte.
+pub spec fn is_no_later(cost: Int, text: [u8], other_cost: Int, other_text: [u8]) -> Bool {
+  cost < other_cost or (cost == other_cost and not other_text.less(text))
+}
+
+spec fn Candidate.phrase(self, typed: Phrase) -> [u8] {
+  suggestion.edited(typed.text.bytes, @edits)
+}
+
+pub spec fn are_in_order(candidates: [Candidate], typed: Phrase) -> Bool {
+  every j, later in candidates {
+    every earlier in candidates[..j] {
+      is_no_later(earlier.cost, earlier.phrase(typed), later.cost, later.phrase(typed))
+    }
+  }
+}
+
+spec fn Path.is_sound(self, forks: [Fork], lattice: Lattice, known: Vocabulary) -> Bool {
+  before = if @pieces.last() is some(last) { context_after(lattice, last) } else { none }
+  is_chain(@pieces, lattice)
+    and @text.bytes == wording(@pieces, lattice, known)
+    and forks.get(end_of(@pieces)) is some(next)
+    and next.costs_at_least(@total - @cost, before, known)
+    and (end_of(@pieces) < lattice.letters.size or @total == @cost)
+}
+
+// None of the candidates belongs after this path, or so after any that grows from it.
+spec fn Path.follows(self, candidates: [Candidate], typed: Phrase) -> Bool {
+  every found in candidates {
+    is_no_later(found.cost, found.phrase(typed), @total, with_opening(@text.bytes, typed))
+  }
+}
+
+proof fn following_is_kept(path: Path, later: Path, candidates: [Candidate], typed: Phrase) {
+  require path.follows(candidates, typed), not is_before(later, path)
+  claim later.follows(candidates, typed)
+
+  opening_keeps_order(later.text.bytes, path.text.bytes, typed)
+}
+
+proof fn opening_keeps_order(a: [u8], b: [u8], typed: Phrase) {
+  claim with_opening(a, typed).less(with_opening(b, typed)) == a.less(b)
+
+  less_past(with_opening(a, typed), with_opening(b, typed), typed.start_of(0))
+}
+
 // Returns up to `limit` candidates that cost less than the phrase as typed, with the best first.
 pub fn rank(
   lattice: Lattice,
@@ -293,6 +341,8 @@ pub fn rank(
     result.size <= limit and are_allowed(result, lattice.phrase, known)
   }
 
+  claim if succeeds { are_in_order(result, lattice.phrase) }
+
   forks = find_forks(lattice, known, edit work)
   best = forks[0].cheapest else panic("the phrase as typed leads to the end")
   ceiling = min(best + max_gap, cost_as_typed(lattice, known) - 1)
@@ -300,9 +350,14 @@ pub fn rank(
   var candidates = List<Candidate>(), queue = Heap<Path>(), visited = Set<(Size, List<Token>)>()
   if best <= ceiling { queue.push(Path { total: best }, is_before) }
   while candidates.size < limit and queue.pop(is_before) is some(path) {
-    invariant every waiting in queue.items() { is_chain(waiting.pieces, lattice) }
+    invariant is_heap(queue.items(), is_before)
+    invariant every waiting in queue.items() { waiting.is_sound(forks, lattice, known) }
+    invariant every waiting in queue.items() { waiting.follows(candidates, lattice.phrase) }
+    invariant are_in_order(candidates, lattice.phrase)
     invariant are_allowed(candidates, lattice.phrase, known)
 
+    prove path.is_sound(forks, lattice, known) and path.follows(candidates, lattice.phrase)
+    prove every waiting in queue.items() { not is_before(waiting, path) }
     at = path.pieces.last()?.end else 0
     work.spend(path_steps + path.pieces.size + forks[at].choices.size)
     if not visited.add((at, path.tokens(lattice))) { continue }
@@ -310,14 +365,28 @@ pub fn rank(
       candidates.push(Candidate { cost: path.cost, edits: path.edits(lattice, known) })
     }
 
+    prove path.follows(candidates, lattice.phrase)
+    prove every waiting in queue.items() { waiting.follows(candidates, lattice.phrase) } by {
+      following_is_kept(path, waiting, candidates, lattice.phrase)
+    }
+
     before = if path.pieces.last() is some(last) { context_after(lattice, last) } else { none }
     for choice in forks[at].choices {
-      invariant every waiting in queue.items() { is_chain(waiting.pieces, lattice) }
+      invariant is_heap(queue.items(), is_before)
+      invariant every waiting in queue.items() { waiting.is_sound(forks, lattice, known) }
+      invariant every waiting in queue.items() { waiting.follows(candidates, lattice.phrase) }
 
       cost = path.cost + piece_cost(known, before, choice.piece)
       if cost + choice.ahead > ceiling { continue }
       work.spend(path_steps + path.pieces.size)
-      queue.push(path.extended(choice, cost, lattice, known), is_before)
+      longer = path.extended(choice, cost, lattice, known)
+      prove longer.is_sound(forks, lattice, known)
+      prove not is_before(longer, path) by {
+        less_past(longer.text.bytes, path.text.bytes, path.text.size)
+      }
+
+      proof following_is_kept(path, longer, candidates, lattice.phrase)
+      queue.push(longer, is_before)
     }
   }
 

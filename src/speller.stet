@@ -31,12 +31,14 @@ fn Speller.search(self, typed: Phrase, limit: Size, edit best: List<Candidate>, 
     fails OutOfWork {
   proved require best.is_empty()
   claim best.size <= limit and ranking.are_allowed(best, typed, @known)
+  claim ranking.are_in_order(best, typed)
 
   var lattice = Lattice(typed, @known), rank_at = 0
   lookups = lattice.plan()
   for at, lookup in lookups {
     invariant lattice.phrase == typed
     invariant best.size <= limit and ranking.are_allowed(best, typed, @known)
+    invariant ranking.are_in_order(best, typed)
 
     lattice.look_up(lookup, @index, edit work)
     if work.spent >= rank_at or at == lookups.size - 1 {
@@ -55,6 +57,14 @@ pub fn Speller.suggest(self, text: Str, limit: Size, max_work: Size) -> Answer u
   claim every found in result.suggestions {
     found.phrase.bytes == suggestion.edited(text.bytes, found.edits)
       and suggestion.are_marked(found.phrase.bytes, found.edits, found.marks)
+  }
+
+  // The cheaper of two suggestions comes first, and a tie goes to the phrase that's first byte by
+  // byte. That holds even if the work ran out.
+  claim every j, later in result.suggestions {
+    every earlier in result.suggestions[..j] {
+      earlier.cost < later.cost or (earlier.cost == later.cost and earlier.phrase <= later.phrase)
+    }
   }
 
   // The search never proposes edits that are refused, which would leave the request unanswered.
