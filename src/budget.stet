@@ -8,6 +8,9 @@ pub data OutOfWork {}
 
 pub fn Budget.new(limit: Size) -> Budget { Budget { limit } }
 
+// The steps that have been paid for since the budget was `earlier`.
+pub spec fn Budget.spent_since(self, earlier: Budget) -> Int { @spent - earlier.spent }
+
 // Call this before the work that it pays for.
 pub fn Budget.spend(edit self, steps: Size) fails OutOfWork {
   claim fails == (old @spent + steps > @limit)

@@ -1,6 +1,7 @@
 // Finds the cheapest chains of pieces through a lattice. A pass from the end works out the exact
 // cost of finishing from each piece. With that, a best-first search from the start meets the chains
 // in their final order, and wastes almost nothing on others.
+import cost
 import ./budget { Budget }
 import ./lattice { Lattice, Piece }
 import ./phrase { Phrase }
@@ -63,6 +64,7 @@ spec fn Fork.has_its_rivals(self, known: Vocabulary) -> Bool {
 
 fn Fork.new(take choices: List<Choice>, known: Vocabulary) -> Fork {
   claim result.choices == old choices and result.has_its_rivals(known)
+  claim cost.steps() <= 12 * (old choices).size
 
   cheapest = choices.map(choice => piece_cost(known, none, choice.piece) + choice.ahead).min()
     else return Fork {}
@@ -106,6 +108,7 @@ spec fn are_sound(forks: [Fork], lattice: Lattice, known: Vocabulary) -> Bool {
 }
 
 fn find_forks(lattice: Lattice, known: Vocabulary, edit work: Budget) -> List<Fork> {
+  claim cost.steps() <= 20 * work.spent_since(old work) + 1
   claim if succeeds {
     are_sound(result, lattice, known) and result[lattice.letters.size].cheapest == 0
   }
@@ -115,12 +118,14 @@ fn find_forks(lattice: Lattice, known: Vocabulary, edit work: Budget) -> List<Fo
   var forks = List.filled(size, Fork {})
   forks.push(Fork { cheapest: 0 })
   for start in reverse 0..size {
+    invariant cost.steps() + start <= 20 * work.spent_since(old work)
     invariant are_sound(forks, lattice, known)
     invariant every earlier in 0..start { forks[earlier].choices.is_empty() }
     invariant forks[size] == Fork { cheapest: 0 }
 
     var choices = List<Choice>()
     for piece in lattice.pieces[start] {
+      invariant cost.steps() + start + 12 * choices.size <= 20 * work.spent_since(old work)
       invariant every choice in choices {
         choice.piece.start == start and is_sound(choice, forks, lattice, known)
       }

@@ -1,4 +1,5 @@
 // Finds the vocabulary's words that are within a few typos of some letters.
+import cost
 import ./budget { Budget }
 import ./vocabulary { Vocabulary, WordId }
 
@@ -65,6 +66,11 @@ fn Trie.walk(
 ) {
   require at <= letters.size
   claim every each in found { (old found).has(each) or 1 <= each.size <= letters.size }
+  claim work.spent_since(old work) >= Int(succeeds)
+
+  // A step pays for one visit, whose three binary searches go round at most 64 times each. A little
+  // is left over for the caller's loop.
+  claim cost.steps() <= 200 * work.spent_since(old work) - 2 * Int(succeeds)
   claim terminates
   decreases letters.size - at + typos
 
@@ -77,6 +83,8 @@ fn Trie.walk(
 
   if typos == 0 { return }
   for child in @children(node) {
+    invariant cost.steps() <= 200 * work.spent_since(old work) - 132
+
     // The child's letter was left out, or a wrong one was typed for it.
     @walk(child, letters, at, typos - 1, edit found, edit work)
     if has_more and child.letter != letters[at] {
@@ -101,6 +109,7 @@ fn Trie.walk(
 // wrong, missing or extra letter, or a swap of two neighbors. Each node that's visited costs a
 // step.
 pub fn Trie.matches(self, letters: [Char], typos: Size, edit work: Budget) -> Set<Match> {
+  claim cost.steps() <= 200 * work.spent_since(old work)
   claim if succeeds {
     every each in result { 1 <= each.size <= letters.size }
   }
