@@ -190,6 +190,8 @@ fn Lattice.reach(self, lookup: Lookup) -> Size {
 pub fn Lattice.look_up(edit self, lookup: Lookup, index: Trie, edit work: Budget) {
   claim @phrase == old @phrase
 
+  claim Trie.walk.calls.size <= work.spent_since(old work) + Int(fails)
+
   // However large the vocabulary is, all that goes unpaid is one pass over the typed words.
   claim cost.steps() <= 200 * work.spent_since(old work) + (old @phrase).words.size
 

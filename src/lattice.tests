@@ -35,3 +35,10 @@ expect changes("xaptoq", "laptop xaptoq") == ["aptoq=xaptoq 500", "xapto=xaptoq 
 expect changes("lap tpo", "laptop") == ["laptp=laptop 500", "laptpo=laptop 500"]
 expect changes("xap toq", "laptop") == []
 expect changes(each("zinc k", "k zinc"), "zinc").all(change => not change.contains("k"))
+
+test "a lookup pays for each node that it visits and each word that it finds" {
+  known = vocabulary.parse("lap 1\nlaptop 1\nlid 1")
+  var lattice = Lattice(Phrase("laptops", codes.parse("")), known), work = Budget(100)
+  lattice.look_up(Lookup { start: 0, typos: 0 }, Trie(known), edit work)
+  expect work.spent == (1 + "laptop".size) + 2
+}

@@ -64,7 +64,7 @@ spec fn Fork.has_its_rivals(self, known: Vocabulary) -> Bool {
 
 fn Fork.new(take choices: List<Choice>, known: Vocabulary) -> Fork {
   claim result.choices == old choices and result.has_its_rivals(known)
-  claim cost.steps() <= 12 * (old choices).size
+  claim cost.steps() <= 12 * (old choices).size and piece_cost.calls.size <= (old choices).size
 
   cheapest = choices.map(choice => piece_cost(known, none, choice.piece) + choice.ahead).min()
     else return Fork {}
@@ -108,6 +108,8 @@ spec fn are_sound(forks: [Fork], lattice: Lattice, known: Vocabulary) -> Bool {
 }
 
 fn find_forks(lattice: Lattice, known: Vocabulary, edit work: Budget) -> List<Fork> {
+  claim piece_cost.calls.size + (if succeeds { lattice.letters.size } else { 0 })
+    <= work.spent_since(old work)
   claim cost.steps() <= 20 * work.spent_since(old work) + 1
   claim if succeeds {
     are_sound(result, lattice, known) and result[lattice.letters.size].cheapest == 0
@@ -118,6 +120,7 @@ fn find_forks(lattice: Lattice, known: Vocabulary, edit work: Budget) -> List<Fo
   var forks = List.filled(size, Fork {})
   forks.push(Fork { cheapest: 0 })
   for start in reverse 0..size {
+    invariant piece_cost.calls.size + size <= work.spent_since(old work)
     invariant cost.steps() + start <= 20 * work.spent_since(old work)
     invariant are_sound(forks, lattice, known)
     invariant every earlier in 0..start { forks[earlier].choices.is_empty() }
@@ -125,6 +128,7 @@ fn find_forks(lattice: Lattice, known: Vocabulary, edit work: Budget) -> List<Fo
 
     var choices = List<Choice>()
     for piece in lattice.pieces[start] {
+      invariant piece_cost.calls.size + size + choices.size <= work.spent_since(old work)
       invariant cost.steps() + start + 12 * choices.size <= 20 * work.spent_since(old work)
       invariant every choice in choices {
         choice.piece.start == start and is_sound(choice, forks, lattice, known)
@@ -276,6 +280,9 @@ fn Path.edits(self, lattice: Lattice, known: Vocabulary) -> List<Edit> {
 }
 
 fn cost_as_typed(lattice: Lattice, known: Vocabulary) -> Int {
+  claim piece_cost.calls.size <= lattice.letters.size
+
+  prove every at in 0..lattice.owners.size { lattice.owners[at] <= at }
   var cost = 0, before: WordId? = none
   for piece in lattice.as_typed {
     cost += piece_cost(known, before, piece)
@@ -335,6 +342,15 @@ proof fn opening_keeps_order(a: [u8], b: [u8], typed: Phrase) {
   less_past(with_opening(a, typed), with_opening(b, typed), typed.start_of(0))
 }
 
+spec fn has_just_paid(least: Int) -> Bool {
+  last Budget.spend(_, steps) returned _ and steps >= least
+}
+
+// What ranking has done so far: pricing a piece is a step, and making or taking up a path is ten.
+pub spec fn steps_owed() -> Int {
+  piece_cost.calls.size + 10 * (Path.extended.calls.size + Path.tokens.calls.size)
+}
+
 // Returns up to `limit` candidates that cost less than the phrase as typed, with the best first.
 pub fn rank(
   lattice: Lattice,
@@ -348,6 +364,12 @@ pub fn rank(
 
   claim if succeeds { are_in_order(result, lattice.phrase) }
 
+  // A path is paid for by its length before it's made, and again before it's taken up, and no
+  // payment does for two. The 10 is written out, so that lowering `path_steps` can't pass.
+  claim before Path.extended(path) { has_just_paid(10 + path.pieces.size) }
+  claim before Path.tokens(path) { has_just_paid(10 + path.pieces.size) }
+  claim steps_owed() <= work.spent_since(old work)
+
   forks = find_forks(lattice, known, edit work)
   best = forks[0].cheapest else panic("the phrase as typed leads to the end")
   ceiling = min(best + max_gap, cost_as_typed(lattice, known) - 1)
@@ -355,6 +377,7 @@ pub fn rank(
   var candidates = List<Candidate>(), queue = Heap<Path>(), visited = Set<(Size, List<Token>)>()
   if best <= ceiling { queue.push(Path { total: best }, is_before) }
   while candidates.size < limit and queue.pop(is_before) is some(path) {
+    invariant steps_owed() <= work.spent_since(old work)
     invariant is_heap(queue.items(), is_before)
     invariant every waiting in queue.items() { waiting.is_sound(forks, lattice, known) }
     invariant every waiting in queue.items() { waiting.follows(candidates, lattice.phrase) }
@@ -376,7 +399,8 @@ pub fn rank(
     }
 
     before = if path.pieces.last() is some(last) { context_after(lattice, last) } else { none }
-    for choice in forks[at].choices {
+    for i, choice in forks[at].choices {
+      invariant steps_owed() + forks[at].choices.size - i <= work.spent_since(old work)
       invariant is_heap(queue.items(), is_before)
       invariant every waiting in queue.items() { waiting.is_sound(forks, lattice, known) }
       invariant every waiting in queue.items() { waiting.follows(candidates, lattice.phrase) }

@@ -2,14 +2,18 @@ import ./codes
 import ./trie { Trie }
 import ./vocabulary
 
-// Returns each candidate as its cost and its edits.
-fn ranked(typed: Str, counts: Str, limit: Size = 5) -> List<Text> {
-  known = vocabulary.parse(counts.replace(",", "\n"))
+fn full_lattice(typed: Str, known: Vocabulary) -> Lattice {
   var lattice = Lattice(Phrase(typed, codes.parse("")), known), work = Budget(100_000)
   index = Trie(known)
   for lookup in lattice.plan() { lattice.look_up(lookup, index, edit work) }
+  lattice
+}
 
-  rank(lattice, known, limit, edit work).map(candidate => {
+// Returns each candidate as its cost and its edits.
+fn ranked(typed: Str, counts: Str, limit: Size = 5) -> List<Text> {
+  known = vocabulary.parse(counts.replace(",", "\n"))
+  var work = Budget(100_000)
+  rank(full_lattice(typed, known), known, limit, edit work).map(candidate => {
     edits = candidate.edits.map(change => "{typed[change.start..change.end]}>{change.text}")
     "{candidate.cost}: {edits.join(", ")}"
   })
@@ -44,3 +48,15 @@ expect ranked("abcd xy xy efgh", "abcdx 1, yefgh 1").filter(found => found.start
   == ["1240: abcd xy>abcdx, efgh>yefgh"]
 
 expect ranked(each("", " 42 ", "zzz"), "red 1") == []
+
+test "a ranking pays for each letter, each piece and each path" {
+  known = vocabulary.parse("hat 1")
+  var work = Budget(1000)
+  expect rank(full_lattice("hax hax", known), known, 1, edit work).size == 1
+
+  // Each word has two pieces, "hax" and "hat".
+  backward_pass = 6 + 4
+  first_word = (10 + 2) + 2 * 10   // The empty path is taken up, and goes on in two ways.
+  second_word = (11 + 2) + 2 * 11  // So is "hat", which has one piece to copy.
+  expect work.spent == backward_pass + first_word + second_word + 12
+}

@@ -25,6 +25,9 @@ pub data Answer {
   work: Size,
 }
 
+// What the search has done so far, counted from its calls and not from what it says it has spent.
+spec fn steps_owed() -> Int { Trie.walk.calls.size + ranking.steps_owed() }
+
 // Keeps the latest ranking in `best`. The limit only decides where this stops, and not what it does
 // before that, so more work never makes the first candidate worse.
 fn Speller.search(self, typed: Phrase, limit: Size, edit best: List<Candidate>, edit work: Budget)
@@ -32,11 +35,12 @@ fn Speller.search(self, typed: Phrase, limit: Size, edit best: List<Candidate>, 
   proved require best.is_empty()
   claim best.size <= limit and ranking.are_allowed(best, typed, @known)
   claim ranking.are_in_order(best, typed)
+  claim steps_owed() <= work.spent_since(old work) + Int(fails)
 
   var lattice = Lattice(typed, @known), rank_at = 0
   lookups = lattice.plan()
   for at, lookup in lookups {
-    invariant lattice.phrase == typed
+    invariant lattice.phrase == typed and steps_owed() <= work.spent_since(old work)
     invariant best.size <= limit and ranking.are_allowed(best, typed, @known)
     invariant ranking.are_in_order(best, typed)
 
@@ -51,7 +55,11 @@ fn Speller.search(self, typed: Phrase, limit: Size, edit best: List<Candidate>, 
 
 // Returns up to `limit` suggestions, with the best first.
 pub fn Speller.suggest(self, text: Str, limit: Size, max_work: Size) -> Answer uses nothing {
+  // The work is within the limit, and covers all that was done, but for one visit to the trie that
+  // was turned away.
   claim result.work <= max_work
+  claim steps_owed() <= result.work + Int(not result.is_complete)
+
   claim result.suggestions.size <= limit
   claim result.is_complete == (Speller.search never failed)
   claim every found in result.suggestions {

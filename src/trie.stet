@@ -66,7 +66,7 @@ fn Trie.walk(
 ) {
   require at <= letters.size
   claim every each in found { (old found).has(each) or 1 <= each.size <= letters.size }
-  claim work.spent_since(old work) >= Int(succeeds)
+  claim Trie.walk.calls.size + Int(succeeds) <= work.spent_since(old work)
 
   // A step pays for one visit, whose three binary searches go round at most 64 times each. A little
   // is left over for the caller's loop.
@@ -83,6 +83,7 @@ fn Trie.walk(
 
   if typos == 0 { return }
   for child in @children(node) {
+    invariant Trie.walk.calls.size < work.spent_since(old work)
     invariant cost.steps() <= 200 * work.spent_since(old work) - 132
 
     // The child's letter was left out, or a wrong one was typed for it.
@@ -109,6 +110,7 @@ fn Trie.walk(
 // wrong, missing or extra letter, or a swap of two neighbors. Each node that's visited costs a
 // step.
 pub fn Trie.matches(self, letters: [Char], typos: Size, edit work: Budget) -> Set<Match> {
+  claim Trie.walk.calls.size <= work.spent_since(old work) + Int(fails)
   claim cost.steps() <= 200 * work.spent_since(old work)
   claim if succeeds {
     every each in result { 1 <= each.size <= letters.size }
