@@ -12,6 +12,9 @@ import ./protocol { Refusal, Request, Work }
 import ./speller { Speller }
 import ./vocabulary
 
+// Nothing else is ever sent, so the claims on this function cover every datagram.
+claim never uses Udp.reply except [Service.handle_datagram]
+
 // A search box has moved on by now, so an overloaded server gives up on a request this old.
 const max_delay = 1s
 
@@ -35,8 +38,17 @@ fn load(options: Options) -> Service {
 fn Service.answer(self, request: Request) -> Text {
   // The search is for what was asked, and no request can raise the operator's limit.
   claim before Speller.suggest(_, text, limit, steps) {
-    text == request.phrase and limit == request.limit and steps <= @max_work
+    text == request.phrase
+      and limit == request.limit
+      and steps == min(request.max_work else @max_work, @max_work)
   }
+
+  // The reply is the search's answer, untouched, unless it's a refusal.
+  claim before protocol.write_reply(id, sent) {
+    id == request.id and any Speller.suggest returned found { found == sent }
+  }
+
+  claim protocol.write_reply returned result or protocol.write_refusal returned result
 
   max_work = min(request.max_work else @max_work, @max_work)
   answer = tasks.limit_waits(max_delay, () => {
@@ -63,6 +75,25 @@ fn next_datagram(socket: net.Socket) -> tasks.Next<Datagram> {
 }
 
 fn Service.handle_datagram(self, socket: net.Socket, datagram: Datagram) {
+  // A datagram gets one reply at most, which goes to its sender, and noise gets none.
+  claim Udp.reply.calls.size <= 1
+  claim before Udp.reply(_, receiver, _) {
+    receiver == datagram.sender and any protocol.read(bytes) returned incoming {
+      bytes == datagram.bytes and incoming is not :noise
+    }
+  }
+
+  // A request is answered, and its reply is that answer.
+  claim protocol.read returned :noise or Udp.reply called
+  claim before Udp.reply(_, _, sent) {
+    any protocol.read returned incoming {
+      incoming is :invalid(_)
+        or any Service.answer(_, request) returned reply {
+          incoming == :request(request) and reply.bytes == sent
+        }
+    }
+  }
+
   reply = match protocol.read(datagram.bytes) {
     :request(request) => @answer(request)
     :invalid(refusal) => protocol.write_refusal(refusal)

@@ -103,6 +103,28 @@ test "what isn't a request gets no reply, and that includes the server's own rep
   })
 }
 
+test "whatever arrives, the server goes on, and its reply to that starts no exchange" (
+  bytes: List<u8>,
+  phrase: Text,
+  id: protocol.Id,
+) {
+  with_server(() => {
+    request = json.object().put("id", id).put("phrase", phrase).finish()
+    reply = send(request)
+    expect json.parse(reply).at("id").text() == id
+    expect send(reply) == ""
+    _ = send(bytes)
+    expect phrases(send(`{"phrase":"rde"}`)) == ["red"]
+  })
+}
+
+test "a request that runs out of time is told that the server is busy" {
+  speller = Speller(vocabulary.parse(counts), codes.parse(""))
+  service = Service { speller, max_work: 1000 }
+  expect tasks.limit_waits(0s, () => service.answer(Request { id: "a7", phrase: "rde" }))
+    == `{"id":"a7","error":"busy","message":"the server is overloaded"}`
+}
+
 test "the server stops cleanly when it's told to" {
   with_server(() => {
     since = checkpoint()
