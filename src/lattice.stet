@@ -37,6 +37,7 @@ pub type Lattice {
     if runs_on { is_clear_between(@phrase, index, index + 1) }
   }
   claim are_sound(@phrase, @owners, @pieces)
+  claim keeps_each_word(@owners, @pieces)
 
 // The owners go from the first of `count` words to the last, and skip none.
 pub spec fn counts_up(owners: [Size], count: Int) -> Bool {
@@ -82,6 +83,13 @@ spec fn are_sound(typed: Phrase, owners: [Size], pieces: [List<Piece>]) -> Bool 
   }
 }
 
+// Wherever a typed word begins, there's a piece that keeps it.
+spec fn keeps_each_word(owners: [Size], pieces: [List<Piece>]) -> Bool {
+  owners.size == pieces.size and every at in 0..owners.size {
+    if at == 0 or owners[at - 1] != owners[at] { pieces[at].any(piece => piece.is_as_typed) }
+  }
+}
+
 pub spec fn Lattice.allows(self, piece: Piece) -> Bool { is_sound(@phrase, @owners, piece) }
 
 // An unknown word costs more than any one word that's within its allowance of typos.
@@ -104,6 +112,7 @@ pub fn Lattice.new(take phrase: Phrase, known: Vocabulary) -> Lattice {
     }
 
     invariant are_sound(lattice.phrase, lattice.owners, lattice.pieces)
+    invariant keeps_each_word(lattice.owners, lattice.pieces)
 
     spelling = words.normalize(lattice.phrase.word(index))
     start = lattice.letters.size

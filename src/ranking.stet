@@ -64,6 +64,7 @@ spec fn Fork.has_its_rivals(self, known: Vocabulary) -> Bool {
 
 fn Fork.new(take choices: List<Choice>, known: Vocabulary) -> Fork {
   claim result.choices == old choices and result.has_its_rivals(known)
+  claim (result.cheapest is none) == (old choices).is_empty()
   claim cost.steps() <= 12 * (old choices).size and piece_cost.calls.size <= (old choices).size
 
   cheapest = choices.map(choice => piece_cost(known, none, choice.piece) + choice.ahead).min()
@@ -80,6 +81,7 @@ fn Fork.new(take choices: List<Choice>, known: Vocabulary) -> Fork {
 fn Fork.cost_after(self, before: WordId?, known: Vocabulary, edit work: Budget) -> Int? {
   proved require @has_its_rivals(known)
   claim if succeeds and result is some(cost) { @costs_at_least(cost, before, known) }
+  claim if succeeds { (result is none) == (@cheapest is none) }
   claim if succeeds and @rivals.is_empty() { result == @cheapest }
 
   work.spend(1 + @rivals.size)
@@ -115,6 +117,9 @@ fn find_forks(lattice: Lattice, known: Vocabulary, edit work: Budget) -> List<Fo
     are_sound(result, lattice, known) and result[lattice.letters.size].cheapest == 0
   }
 
+  // The phrase as typed leads to the end, if nothing else does.
+  claim if succeeds { result[0].cheapest is not none }
+
   size = lattice.letters.size
   work.spend(size)
   var forks = List.filled(size, Fork {})
@@ -125,9 +130,13 @@ fn find_forks(lattice: Lattice, known: Vocabulary, edit work: Budget) -> List<Fo
     invariant are_sound(forks, lattice, known)
     invariant every earlier in 0..start { forks[earlier].choices.is_empty() }
     invariant forks[size] == Fork { cheapest: 0 }
+    invariant every at in start..=size {
+      if lattice.is_boundary(at) { forks[at].cheapest is not none }
+    }
 
     var choices = List<Choice>()
-    for piece in lattice.pieces[start] {
+    for i, piece in lattice.pieces[start] {
+      invariant if lattice.pieces[start][..i].any(done => done.is_as_typed) { choices.size > 0 }
       invariant piece_cost.calls.size + size + choices.size <= work.spent_since(old work)
       invariant cost.steps() + start + 12 * choices.size <= 20 * work.spent_since(old work)
       invariant every choice in choices {
@@ -169,6 +178,8 @@ fn is_before(a: Path, b: Path) -> Bool {
 }
 
 fn spelling(known: Vocabulary, piece: Piece) -> Str {
+  proved require piece.word is not none
+
   known.entry(piece.word else panic("an unknown word is only kept as typed")).spelling
 }
 

@@ -114,10 +114,13 @@ proof fn avoided_survives(span: Span, typed: [u8], edits: [Edit]) {
   }
 }
 
-// The edits fit the phrase, leave its numbers and codes alone, and bring in only listed words.
+// The edits replace whole characters of the phrase, leave its numbers and codes alone, and bring in
+// only listed words.
 pub spec fn are_allowed(edits: [Edit], typed: Phrase, known: Vocabulary) -> Bool {
   fit(edits, typed.text.size) and every change in edits {
-    phrase.is_clear(typed.protected, change.start, change.end)
+    typed.text.is_boundary(change.start)
+      and typed.text.is_boundary(change.end)
+      and phrase.is_clear(typed.protected, change.start, change.end)
       and has_only_listed(change.text, known)
   }
 }
@@ -156,6 +159,10 @@ pub fn Suggestion.of(typed: Phrase, known: Vocabulary, edits: [Edit], cost: Int)
 
   if not are_in_order(edits, typed.text.size) { return none }
   for change in edits {
+    if not (typed.text.is_boundary(change.start) and typed.text.is_boundary(change.end)) {
+      return none
+    }
+
     if not typed.protected.all(span => change.avoids(span)) { return none }
     if not change.text.split(' ').all(word => known.ids.has(word)) { return none }
   }

@@ -31,3 +31,8 @@ test "edits that overlap, are out of order or leave the phrase are refused" {
   expect suggest([(12, 19, "laptop"), (0, 4, "red")]) is none
   expect suggest([(25, 30, "hat")]) is none
 }
+
+test "an edit that cuts a character in two is refused" {
+  (start, end) = each((0, 2), (2, 4))
+  expect suggest([(start, end, "red")]) is none
+}
