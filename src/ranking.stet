@@ -1,6 +1,8 @@
 // Finds the cheapest chains of pieces through a lattice. A pass from the end works out the exact
 // cost of finishing from each piece. With that, a best-first search from the start meets the chains
 // in their final order, and wastes almost nothing on others.
+part proofs/ranking
+
 import cost
 import ./budget { Budget }
 import ./lattice { Lattice, Piece }
@@ -26,10 +28,6 @@ data Fork {
   rivals: List<Choice> = [],  // the choices that could beat that, after the right word
 }
 
-spec fn price(known: Vocabulary, before: WordId?, piece: Piece) -> Int {
-  piece.cost + if piece.word is some(word) { known.cost_in_context(before, word) } else { 0 }
-}
-
 fn piece_cost(known: Vocabulary, before: WordId?, piece: Piece) -> Int {
   claim result == price(known, before, piece)
 
@@ -45,21 +43,6 @@ fn piece_cost(known: Vocabulary, before: WordId?, piece: Piece) -> Int {
 // Returns the word that the piece after this one can form a pair with.
 fn context_after(lattice: Lattice, piece: Piece) -> WordId? {
   if lattice.is_break(piece.end) { none } else { piece.word }
-}
-
-// After this word, no choice here finishes for less than `cost`.
-spec fn Fork.costs_at_least(self, cost: Int, before: WordId?, known: Vocabulary) -> Bool {
-  every choice in @choices { cost <= price(known, before, choice.piece) + choice.ahead }
-}
-
-// Only a rival ever beats `cheapest`.
-spec fn Fork.has_its_rivals(self, known: Vocabulary) -> Bool {
-  cheapest = @cheapest else return true
-  @costs_at_least(cheapest, none, known) and every choice in @choices {
-    @rivals.has(choice) or every before: WordId? {
-      cheapest <= price(known, before, choice.piece) + choice.ahead
-    }
-  }
 }
 
 fn Fork.new(take choices: List<Choice>, known: Vocabulary) -> Fork {
@@ -91,22 +74,6 @@ fn Fork.cost_after(self, before: WordId?, known: Vocabulary, edit work: Budget) 
   }
 
   best
-}
-
-// The choice's `ahead` is no more than any way of going on from it, and is 0 at the end.
-spec fn is_sound(choice: Choice, forks: [Fork], lattice: Lattice, known: Vocabulary) -> Bool {
-  lattice.allows(choice.piece)
-    and forks.get(choice.piece.end) is some(next)
-    and next.costs_at_least(choice.ahead, context_after(lattice, choice.piece), known)
-    and (choice.piece.end < lattice.letters.size or choice.ahead == 0)
-}
-
-spec fn are_sound(forks: [Fork], lattice: Lattice, known: Vocabulary) -> Bool {
-  forks.size == lattice.letters.size + 1 and every start, fork in forks {
-    fork.has_its_rivals(known) and every choice in fork.choices {
-      choice.piece.start == start and is_sound(choice, forks, lattice, known)
-    }
-  }
 }
 
 fn find_forks(lattice: Lattice, known: Vocabulary, edit work: Budget) -> List<Fork> {
@@ -162,15 +129,6 @@ data Path {
   text: Text = "",  // as the suggestion would have it, from its first word
 }
 
-// Where a chain has got to.
-spec fn end_of(pieces: [Piece]) -> Int { pieces.last()?.end else 0 }
-
-spec fn is_chain(pieces: [Piece], lattice: Lattice) -> Bool {
-  every i, piece in pieces {
-    lattice.allows(piece) and piece.start == if i == 0 { 0 } else { pieces[i - 1].end }
-  }
-}
-
 // Ties go to the text that comes first, byte by byte. Going on from a path can't lower its total or
 // move its text earlier, so the finished paths leave the queue in this order too.
 fn is_before(a: Path, b: Path) -> Bool {
@@ -181,37 +139,6 @@ fn spelling(known: Vocabulary, piece: Piece) -> Str {
   proved require piece.word is not none
 
   known.entry(piece.word else panic("an unknown word is only kept as typed")).spelling
-}
-
-// The word that a piece stands for in the suggestion, and the gap after it.
-spec fn written(piece: Piece, lattice: Lattice, known: Vocabulary) -> [u8] {
-  if not lattice.allows(piece) { return [] }
-  typed = lattice.phrase.text.bytes
-  owner = lattice.owners[piece.end - 1]
-  span = lattice.phrase.words[owner]
-  word = if piece.is_as_typed {
-    typed[span.start..span.end]
-  } else if piece.word is some(id) and known.entries.get(Int(id)) is some(entry) {
-    entry.spelling.bytes
-  } else {
-    []
-  }
-
-  word
-    + if lattice.is_boundary(piece.end) {
-      typed[span.end..lattice.phrase.start_of(owner + 1)]
-    } else {
-      " ".bytes
-    }
-}
-
-spec fn wording(pieces: [Piece], lattice: Lattice, known: Vocabulary) -> [u8] {
-  pieces.flat_map(piece => written(piece, lattice, known))
-}
-
-// The suggestion that begins with this wording.
-spec fn with_opening(text: [u8], typed: Phrase) -> [u8] {
-  typed.text.bytes[..typed.start_of(0)] + text
 }
 
 fn Path.extended(self, choice: Choice, cost: Int, lattice: Lattice, known: Vocabulary) -> Path {
@@ -322,35 +249,6 @@ pub spec fn are_in_order(candidates: [Candidate], typed: Phrase) -> Bool {
       is_no_later(earlier.cost, earlier.phrase(typed), later.cost, later.phrase(typed))
     }
   }
-}
-
-spec fn Path.is_sound(self, forks: [Fork], lattice: Lattice, known: Vocabulary) -> Bool {
-  before = if @pieces.last() is some(last) { context_after(lattice, last) } else { none }
-  is_chain(@pieces, lattice)
-    and @text.bytes == wording(@pieces, lattice, known)
-    and forks.get(end_of(@pieces)) is some(next)
-    and next.costs_at_least(@total - @cost, before, known)
-    and (end_of(@pieces) < lattice.letters.size or @total == @cost)
-}
-
-// None of the candidates belongs after this path, or so after any that grows from it.
-spec fn Path.follows(self, candidates: [Candidate], typed: Phrase) -> Bool {
-  every found in candidates {
-    is_no_later(found.cost, found.phrase(typed), @total, with_opening(@text.bytes, typed))
-  }
-}
-
-proof fn following_is_kept(path: Path, later: Path, candidates: [Candidate], typed: Phrase) {
-  require path.follows(candidates, typed), not is_before(later, path)
-  claim later.follows(candidates, typed)
-
-  opening_keeps_order(later.text.bytes, path.text.bytes, typed)
-}
-
-proof fn opening_keeps_order(a: [u8], b: [u8], typed: Phrase) {
-  claim with_opening(a, typed).less(with_opening(b, typed)) == a.less(b)
-
-  less_past(with_opening(a, typed), with_opening(b, typed), typed.start_of(0))
 }
 
 spec fn has_just_paid(least: Int) -> Bool {
