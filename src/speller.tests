@@ -115,6 +115,26 @@ test "on any phrase, the edits give the suggestion and leave numbers and codes a
   }
 }
 
+// The claims look at each edit's text. This reads the finished phrase, where an edit of part of a
+// word would show as a new word that isn't listed.
+test "each word of a suggestion was typed or is listed, and no phrase is offered twice" (
+  parts: List<Part>,
+  tail: Text,
+) {
+  typed = (parts.map(part => copy part.text).join("") + tail).first_bytes(256)
+  var offered = Set<Text>()
+  for found in shop().suggest(typed, 5, plenty).suggestions {
+    expect offered.add(found.phrase)
+    for word in words_in(found.phrase) {
+      expect words_in(typed).has(word) or counts.words().has(word)
+    }
+  }
+}
+
+fn words_in(text: Str) -> List<Text> {
+  words.find(text).map(span => copy text[span.start..span.end])
+}
+
 fn numbers_in(text: Str) -> List<Text> {
   unicode.words(text)
     .filter(chunk => chunk.bytes.any(byte => byte.is_digit()))
