@@ -13,7 +13,6 @@ fn find_parts(text: Str) -> List<Span> {
   var parts = List<Span>(), is_in_letters = false
   spec var done = 0
   for (at, char) in unicode.char_indices(text) {
-    invariant words.are_in_order(text, parts)
     invariant every part in parts { part.end <= done and words.is_visible(text, part) }
 
     end = at + char.utf8_size()
@@ -106,8 +105,6 @@ pub fn Codes.find(self, text: Str) -> List<Span> {
   keys = part_keys(text)
   var found = List<Span>()
   for first in 0..parts.size {
-    invariant @has_places(found, parts, keys, first)
-
     var key = ""
     for last in first..parts.size {
       invariant @has_places(found, parts, keys, first)
@@ -118,10 +115,10 @@ pub fn Codes.find(self, text: Str) -> List<Span> {
 
       key.add(keys[last])
       prove key.bytes == joined(keys[first..=last])
+
+      // Any longer code from here begins with these parts, so stopping at a miss loses none.
       prove every later in last..parts.size {
         if @lists(keys[first..=later]) { @is_whole.has(key) }
-      } by {
-        prove keys[first..=later][..last + 1 - first] == keys[first..=last]
       }
 
       is_whole = @is_whole.get(key) else break

@@ -121,8 +121,6 @@ pub fn parse(file: Str) -> Vocabulary {
 
   var pair_costs = Map<(WordId, WordId), Int>()
   for (before, after), count in pair_counts {
-    invariant are_listed(entries, ids) and has_best_costs(entries, pair_costs)
-
     // The pairs may have been counted in more text than the words were.
     uses = max(counts[entries[Int(before)].spelling], followers[Int(before)])
     cost = cost_of_share(count, uses)

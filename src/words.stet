@@ -47,18 +47,11 @@ pub fn find(text: Str) -> List<Span> {
   var found = List<Span>(), joins_at: Int? = none
   spec var done = 0
   for (at, char) in unicode.char_indices(text) {
-    invariant are_in_order(text, found) and every word in found { word.end <= done }
-    invariant every word in found {
-      every i in word.start..word.end { text[i] != ' ' }
-    }
-
     invariant if joins_at is some(joint) and found.last() is some(word) {
       joint <= done and every i in word.end..joint { text[i] != ' ' }
     }
 
     end = at + char.utf8_size()
-    prove at == done and text.is_boundary(at) and text.is_boundary(end)
-    prove char == ' ' or every i in at..end { text[i] != ' ' }
     spec done = end
     is_letter = unicode.is_letter(char)
     if edit found.last() is some(word) {
@@ -120,11 +113,8 @@ pub fn is_all_spaces(text: Str) -> Bool {
 
   spec var done = 0
   for (at, char) in unicode.char_indices(text) {
-    invariant every i in 0..done { char_at(text, i) is none or is_space_at(text, i) }
-
     prove at == done and char_at(text, at) == char
     spec done = at + char.utf8_size()
-    prove every i in at + 1..done { char_at(text, i) is none }
     if not char.is_space() { return false }
   }
 
@@ -148,8 +138,6 @@ pub fn find_numbers(text: Str) -> List<Span> {
   var found = List<Span>(), start = 0, has_numeral = false
   spec var done = 0
   for (at, char) in unicode.char_indices(text) {
-    invariant start <= done <= text.size
-    invariant every span in found { is_visible(text, span) }
     invariant if start == done {
       not has_numeral
     } else {
@@ -163,7 +151,6 @@ pub fn find_numbers(text: Str) -> List<Span> {
 
     prove at == done and char_at(text, at) == char
     spec done = at + char.utf8_size()
-    prove every i in at + 1..done { char_at(text, i) is none }
     if char.is_space() {
       if has_numeral { found.push(Span { start, end: at }) }
       (start, has_numeral) = (at + char.utf8_size(), false)

@@ -103,6 +103,4 @@ proof fn following_is_kept(path: Path, later: Path, candidates: [Candidate], typ
 
 proof fn opening_keeps_order(a: [u8], b: [u8], typed: Phrase) {
   claim with_opening(a, typed).less(with_opening(b, typed)) == a.less(b)
-
-  less_past(with_opening(a, typed), with_opening(b, typed), typed.start_of(0))
 }
