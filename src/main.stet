@@ -12,7 +12,8 @@ import ./protocol { Refusal, Request, Work }
 import ./speller { Speller }
 import ./vocabulary
 
-// Nothing else is ever sent, so the claims on this function cover every datagram.
+// Only this function replies, and package.stet allows no other way to send, so its claims cover
+// every datagram that leaves.
 claim never uses Udp.reply except [Service.handle_datagram]
 
 // A search box has moved on by now, so an overloaded server gives up on a request this old.

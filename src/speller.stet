@@ -53,15 +53,16 @@ fn Speller.search(self, typed: Phrase, limit: Size, edit best: List<Candidate>, 
 
 // Returns up to `limit` suggestions, with the best first.
 pub fn Speller.suggest(self, text: Str, limit: Size, max_work: Size) -> Answer uses nothing {
-  // The work is within the limit, and covers all that was done, but for one visit to the trie that
-  // was turned away.
+  // The work is within the limit, and covers every visit, price and path, but for the one visit to
+  // the trie that may have been turned away.
   claim result.work <= max_work
   claim steps_owed() <= result.work + Int(not result.is_complete)
 
   claim result.suggestions.size <= limit
   claim result.is_complete == (Speller.search never failed)
   claim every found in result.suggestions {
-    found.phrase.bytes == suggestion.edited(text.bytes, found.edits)
+    suggestion.fit(found.edits, text.size)
+      and found.phrase.bytes == suggestion.edited(text.bytes, found.edits)
       and suggestion.are_marked(found.phrase.bytes, found.edits, found.marks)
   }
 

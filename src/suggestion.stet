@@ -15,7 +15,7 @@ pub type Suggestion {
 }
 
 // The edits are inside a text of this size, in order and apart.
-spec fn fit(edits: [Edit], size: Int) -> Bool {
+pub spec fn fit(edits: [Edit], size: Int) -> Bool {
   (every change in edits { change.start < change.end <= size })
     and (every i in 0..edits.size {
       every j in 0..i { edits[j].end <= edits[i].start }
