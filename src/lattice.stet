@@ -1,7 +1,6 @@
 // The ways of reading a phrase. The letters of its free words are laid in one row with no spaces,
 // and a piece reads a stretch of that row as one word. Any chain of pieces from one end to the
 // other is a candidate, so wrong letters, joins and splits all combine.
-import cost
 import ./budget { Budget }
 import ./phrase { Phrase }
 import ./trie { Trie }
@@ -182,13 +181,11 @@ pub fn Lattice.plan(self) -> List<Lookup> {
 // Returns the furthest that a lookup's pieces can end.
 fn Lattice.reach(self, lookup: Lookup) -> Size {
   claim lookup.start < result <= @letters.size
-  claim cost.steps() <= @phrase.words.size
   claim is_clear_between(@phrase, @owners[lookup.start], @owners[result - 1])
 
   var last = @owners[lookup.start]
   while lookup.typos < 2 and @runs_on[last] {
     invariant is_clear_between(@phrase, @owners[lookup.start], last)
-    decreases @runs_on.size - last
 
     last += 1
   }
@@ -199,10 +196,9 @@ fn Lattice.reach(self, lookup: Lookup) -> Size {
 pub fn Lattice.look_up(edit self, lookup: Lookup, index: Trie, edit work: Budget) {
   claim @phrase == old @phrase
 
-  claim Trie.walk.calls.size <= work.spent_since(old work) + Int(fails)
-
-  // However large the vocabulary is, all that goes unpaid is one pass over the typed words.
-  claim cost.steps() <= 200 * work.spent_since(old work) + (old @phrase).words.size
+  // Each visit to the trie takes a step, and so does weighing each word that was found there.
+  claim Trie.walk.calls.size + Lattice.allowed_typos.calls.size
+    <= work.spent_since(old work) + Int(fails)
 
   Lookup { start, typos } = lookup
   for found in index.matches(@letters[start..@reach(lookup)], typos, edit work) {

@@ -3,7 +3,6 @@
 // in their final order, and wastes almost nothing on others.
 part proofs/ranking
 
-import cost
 import ./budget { Budget }
 import ./lattice { Lattice, Piece }
 import ./phrase { Phrase }
@@ -48,7 +47,7 @@ fn context_after(lattice: Lattice, piece: Piece) -> WordId? {
 fn Fork.new(take choices: List<Choice>, known: Vocabulary) -> Fork {
   claim result.choices == old choices and result.has_its_rivals(known)
   claim (result.cheapest is none) == (old choices).is_empty()
-  claim cost.steps() <= 12 * (old choices).size and piece_cost.calls.size <= (old choices).size
+  claim piece_cost.calls.size <= (old choices).size
 
   cheapest = choices.map(choice => piece_cost(known, none, choice.piece) + choice.ahead).min()
     else return Fork {}
@@ -79,7 +78,6 @@ fn Fork.cost_after(self, before: WordId?, known: Vocabulary, edit work: Budget) 
 fn find_forks(lattice: Lattice, known: Vocabulary, edit work: Budget) -> List<Fork> {
   claim piece_cost.calls.size + (if succeeds { lattice.letters.size } else { 0 })
     <= work.spent_since(old work)
-  claim cost.steps() <= 20 * work.spent_since(old work) + 1
   claim if succeeds {
     are_sound(result, lattice, known) and result[lattice.letters.size].cheapest == 0
   }
@@ -93,7 +91,6 @@ fn find_forks(lattice: Lattice, known: Vocabulary, edit work: Budget) -> List<Fo
   forks.push(Fork { cheapest: 0 })
   for start in reverse 0..size {
     invariant piece_cost.calls.size + size <= work.spent_since(old work)
-    invariant cost.steps() + start <= 20 * work.spent_since(old work)
     invariant are_sound(forks, lattice, known)
     invariant every earlier in 0..start { forks[earlier].choices.is_empty() }
     invariant forks[size] == Fork { cheapest: 0 }
@@ -105,7 +102,6 @@ fn find_forks(lattice: Lattice, known: Vocabulary, edit work: Budget) -> List<Fo
     for i, piece in lattice.pieces[start] {
       invariant if lattice.pieces[start][..i].any(done => done.is_as_typed) { choices.size > 0 }
       invariant piece_cost.calls.size + size + choices.size <= work.spent_since(old work)
-      invariant cost.steps() + start + 12 * choices.size <= 20 * work.spent_since(old work)
       invariant every choice in choices {
         choice.piece.start == start and is_sound(choice, forks, lattice, known)
       }

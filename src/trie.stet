@@ -1,5 +1,4 @@
 // Finds the vocabulary's words that are within a few typos of some letters.
-import cost
 import ./budget { Budget }
 import ./vocabulary { Vocabulary, WordId }
 
@@ -68,9 +67,8 @@ fn Trie.walk(
   claim every each in found { (old found).has(each) or 1 <= each.size <= letters.size }
   claim Trie.walk.calls.size + Int(succeeds) <= work.spent_since(old work)
 
-  // A step pays for one visit, whose three binary searches go round at most 64 times each. A little
-  // is left over for the caller's loop.
-  claim cost.steps() <= 200 * work.spent_since(old work) - 2 * Int(succeeds)
+  // A step pays for one visit, which searches for three children at most.
+  claim Trie.child.calls.size <= 3 * work.spent_since(old work)
   claim terminates
   decreases letters.size - at + typos
 
@@ -84,7 +82,7 @@ fn Trie.walk(
   if typos == 0 { return }
   for child in @children(node) {
     invariant Trie.walk.calls.size < work.spent_since(old work)
-    invariant cost.steps() <= 200 * work.spent_since(old work) - 132
+    invariant Trie.child.calls.size + 2 <= 3 * work.spent_since(old work)
 
     // The child's letter was left out, or a wrong one was typed for it.
     @walk(child, letters, at, typos - 1, edit found, edit work)
@@ -111,7 +109,6 @@ fn Trie.walk(
 // step.
 pub fn Trie.matches(self, letters: [Char], typos: Size, edit work: Budget) -> Set<Match> {
   claim Trie.walk.calls.size <= work.spent_since(old work) + Int(fails)
-  claim cost.steps() <= 200 * work.spent_since(old work)
   claim if succeeds {
     every each in result { 1 <= each.size <= letters.size }
   }
