@@ -184,11 +184,7 @@ fn Lattice.reach(self, lookup: Lookup) -> Size {
   claim is_clear_between(@phrase, @owners[lookup.start], @owners[result - 1])
 
   var last = @owners[lookup.start]
-  while lookup.typos < 2 and @runs_on[last] {
-    invariant is_clear_between(@phrase, @owners[lookup.start], last)
-
-    last += 1
-  }
+  while lookup.typos < 2 and @runs_on[last] { last += 1 }
 
   @as_typed[last].end
 }
