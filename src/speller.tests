@@ -61,6 +61,19 @@ expect best(each("Red running shoes", "MEN’S CAFE\u{301}", "", "?")) is none
 expect best("shose sise 10 5 4lap top2 3-blu") == "shoes size 10 5 4lap top2 3-blu"
 expect best("whte KAYAX rx pro kayaq") == "white KAYAX rx pro kayak"
 
+fn is_kept(typed: Str, listed: Str) -> Bool {
+  speller = Speller(vocabulary.parse(counts), codes.parse(listed))
+  speller.suggest(typed, 3, plenty).suggestions.is_empty()
+}
+
+// A code is the same code despite a character that can't be seen, or one that has a look-alike.
+expect is_kept("SHOOS", listed: "RX\n\u{feff}SHOOS")
+expect is_kept("SHOOS", listed: "SHOOS\u{200b}")
+expect is_kept("XJ\u{ad}SHOOS", listed: "XJSHOOS")
+expect is_kept("XJ\u{2011}SHOOS", listed: "XJ-SHOOS")
+expect is_kept("MEN\u{2bc}SS", listed: "MEN'SS")
+expect is_kept("whitte", listed: "WHİTTE")
+
 test "with too little work, the answer says so and has what was corrected by then" {
   speller = shop()
   typed = "redshoes for the wirles keybaord"
