@@ -1,3 +1,5 @@
+import ./plain
+
 fn found(file: Str, text: Str) -> List<Text> {
   parse(file).find(text).map(span => copy text[span.start..span.end])
 }
@@ -24,7 +26,13 @@ table Piece | listed: Str | typed: Str {
   accent    | "É"         | "e\u{301}"
   sigma     | "Σ"         | "ς"
   hyphen    | "-"         | " -\u{a0}"
+  unbroken  | "-"         | "\u{2011}"
+  typeset   | "\u{2010}"  | "-"
   quote     | "'"         | "’"
+  turned    | "'"         | "‘"
+  modifier  | "\u{2bc}"   | "'"
+  dotted    | "İ"         | "i"
+  dotless   | "I"         | "ı"
   plus      | "+"         | "+"
   spaced    | "a b"       | "A\t\u{3000}b"
 }
@@ -51,3 +59,20 @@ test "any code is found where it's typed just as it's listed" (line: Text, befor
   if code.is_empty() { return }
   expect found(code, "{before} {code}").has(code)
 }
+
+fn with_char(text: Str, at: Int, char: Char) -> Text { "{text[..at]}{char}{text[at..]}" }
+
+test "no invisible character hides a code, wherever it is in the file or the phrase" {
+  code = "ab-c d"
+  for char in plain.format_chars().filter(char => unicode.is_default_ignorable(char)) {
+    for at in 0..=code.size {
+      // Between two letters, these are part of the spelling or stand for a space.
+      if at == 1 and char is '\u{180e}' | '\u{200b}'..='\u{200d}' { continue }
+      expect found("x\n{with_char(code, at, char)}", code) == [code]
+      expect found(code, with_char(code, at, char)).size == 1
+    }
+  }
+}
+
+// Persian attaches an ending with the first of these, and Thai divides words with the second.
+expect found("ab", each("ab\u{200c}ها", "ab\u{200b}ดี")) == ["ab"]

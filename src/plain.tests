@@ -1,4 +1,5 @@
 // Slow and obvious versions, for tests to compare the real code with.
+import unicode
 
 // The fewest wrong, missing, extra and swapped letters between two words, where no letter is
 // changed twice.
@@ -29,3 +30,16 @@ pub table Letter | text: Str {
 pub type Word = List<Letter> where 1 <= it.size <= 7
 
 pub fn spell(word: [Letter]) -> Text { word.map(letter => copy letter.text).join("") }
+
+// Every character that only affects how text is laid out, such as a soft hyphen.
+pub fn format_chars() -> List<Char> {
+  var chars = List<Char>()
+  ranges = unicode.category_ranges("Cf") else panic("it's a category")
+  for range in ranges.chunks(2) {
+    for code in range[0]..=range[1] {
+      chars.push(Char.of(u32(code)) else panic("it's a character"))
+    }
+  }
+
+  chars
+}
