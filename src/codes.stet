@@ -6,7 +6,7 @@ import ./words { Span }
 // `is_whole` has each code's first part, its first two, and so on, and says which are whole codes.
 pub type Codes { is_whole: Map<Text, Bool> = Map() }
 
-// A part is a run of letters, or any other single character that isn't a space.
+// A part is a run of letters, or any other single character that isn't a space or for layout.
 fn find_parts(text: Str) -> List<Span> {
   claim words.are_in_order(text, result) and every part in result { words.is_visible(text, part) }
 
@@ -18,22 +18,25 @@ fn find_parts(text: Str) -> List<Span> {
     end = at + char.utf8_size()
     prove at == done and words.char_at(text, at) == char and text.is_boundary(end)
     spec done = end
-    continues = is_in_letters and (unicode.is_letter(char) or words.is_mark(char))
+    if words.is_hidden(char) { continue }
+    continues = is_in_letters and (words.is_letter(char) or words.is_mark(char))
     if continues {
       parts[parts.size - 1].end = end
-    } else if not char.is_space() {
+    } else if not (char.is_space() or words.is_format(char)) {
       parts.push(Span { start: at, end })
     }
 
-    is_in_letters = continues or unicode.is_letter(char)
+    is_in_letters = continues or words.is_letter(char)
   }
 
   parts
 }
 
-// name_key folds case fully, so that "STRASSE" matches the code "Straße".
+// name_key folds case fully, so that "STRASSE" matches the code "Straße". Turkish pairs İ with i
+// and I with ı, so all four count as one letter.
 fn part_key(text: Str, part: Span) -> Text {
-  "{unicode.name_key(words.normalize(text[part.start..part.end]))} "
+  folded = unicode.name_key(words.normalize(text[part.start..part.end]))
+  folded.replace("i\u{307}", "i").replace("ı", "i") + " "
 }
 
 fn part_keys(text: Str) -> List<Text> {
@@ -76,10 +79,10 @@ fn Codes.add(edit self, keys: [Text]) {
 
 // Reads a file that has one code on each line.
 pub fn parse(file: Str) -> Codes {
-  claim every line in file.trim_prefix("\u{feff}").lines() { result.lists(part_keys(line)) }
+  claim every line in file.lines() { result.lists(part_keys(line)) }
 
   var codes = Codes {}
-  for line in file.trim_prefix("\u{feff}").lines() { codes.add(part_keys(line)) }
+  for line in file.lines() { codes.add(part_keys(line)) }
   codes
 }
 
@@ -134,7 +137,7 @@ pub fn Codes.find(self, text: Str) -> List<Span> {
 // Wherever a text has the same row of parts as a line of the file, that place is found. How a text
 // is cut into parts, and which parts count as the same, are only tested.
 pub proof fn no_code_is_missed(file: Str, line: Str, text: Str, first: Size, last: Size) {
-  require file.trim_prefix("\u{feff}").lines().has(line)
+  require file.lines().has(line)
   require first <= last < part_keys(text).size, part_keys(text)[first..=last] == part_keys(line)
   claim if parse(file) returns codes and codes.find(text) returns found {
     has_place(found, find_parts(text)[first], find_parts(text)[last])

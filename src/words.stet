@@ -7,10 +7,37 @@ pub data Span { start: Size, end: Size } where start <= end
 pub fn Span.overlaps(self, other: Span) -> Bool { @start < other.end and other.start < @end }
 
 // The form in which words are compared and suggested: lower case, with each accent joined to its
-// letter, and a plain apostrophe.
+// letter, plain apostrophes and hyphens, and nothing hidden.
 pub fn normalize(word: Str) -> Text {
   if word.bytes.is_ascii() { return word.lower_ascii() }
-  unicode.nfc(unicode.lower(word)).replace("’", "'")
+  var plain = ""
+  for char in word.chars {
+    if not is_hidden(char) { plain.push_char(plain_form(char)) }
+  }
+
+  unicode.nfc(unicode.lower(plain))
+}
+
+fn plain_form(char: Char) -> Char {
+  match char {
+    '‘' | '’' | '\u{2bc}' => '\''
+    '\u{2010}' | '\u{2011}' => '-'
+    else => char
+  }
+}
+
+// Unicode files one of the apostrophes under letters.
+pub fn is_letter(char: Char) -> Bool { unicode.is_letter(char) and char != '\u{2bc}' }
+
+// Whether it only affects how text is laid out, as a soft hyphen or a byte order mark does.
+pub fn is_format(char: Char) -> Bool { unicode.category(char) is :format }
+
+// Whether it can't be seen and makes no difference to a word. The exceptions are the zero-width
+// space, and the joiners that are part of the spelling in Mongolian, Persian and other scripts.
+pub fn is_hidden(char: Char) -> Bool {
+  is_format(char)
+    and unicode.is_default_ignorable(char)
+    and char is not '\u{180e}' | '\u{200b}'..='\u{200d}'
 }
 
 pub fn is_mark(char: Char) -> Bool {
@@ -53,10 +80,10 @@ pub fn find(text: Str) -> List<Span> {
 
     end = at + char.utf8_size()
     spec done = end
-    is_letter = unicode.is_letter(char)
+    is_alpha = unicode.is_letter(char)
     if edit found.last() is some(word) {
       follows = word.end == at
-      if (follows and (is_letter or is_mark(char))) or (is_letter and joins_at == at) {
+      if (follows and (is_alpha or is_mark(char))) or (is_alpha and joins_at == at) {
         word.end = end
         continue
       }
@@ -64,7 +91,7 @@ pub fn find(text: Str) -> List<Span> {
       if follows and is_joiner(char) { joins_at = end }
     }
 
-    if is_letter { found.push(Span { start: at, end }) }
+    if is_alpha { found.push(Span { start: at, end }) }
   }
 
   found
