@@ -148,3 +148,16 @@ test "the server doesn't start without good files" {
     },
   )
 }
+
+test "the server doesn't start with codes that aren't on lines of their own" {
+  listed = each("KAYAX\rSHOOS\r", "KAYAX,SHOOS,".repeat(100))
+  scenarios.run(
+    main,
+    autostart: false,
+    files: [("counts.txt", counts), ("codes.txt", "RX PRO\n{listed}")],
+    () => {
+      ended = run_command("--listen 127.0.0.1:8090 --vocabulary counts.txt --protected codes.txt")
+      expect ended.exit_code == 2 and ended.stderr.contains("in the codes, line 2 should be")
+    },
+  )
+}
