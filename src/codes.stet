@@ -58,6 +58,8 @@ spec fn Codes.lists(self, keys: [Text]) -> Bool {
 }
 
 fn Codes.add(edit self, keys: [Text]) {
+  // The code could fit in a phrase. That also limits the memory for its rows of parts.
+  proved require keys.size <= words.max_phrase_bytes
   claim @lists(keys)
   claim every other: List<Text> {
     if (old self).lists(other) { @lists(other) }

@@ -76,3 +76,27 @@ test "no invisible character hides a code, wherever it is in the file or the phr
 
 // Persian attaches an ending with the first of these, and Thai divides words with the second.
 expect found("ab", each("ab\u{200c}ها", "ab\u{200b}ดี")) == ["ab"]
+
+// Unicode's ways of ending a line.
+table Ending   | text: Str {
+  lf           | "\n"
+  cr_lf        | "\r\n"
+  cr           | "\r"
+  vertical_tab | "\u{b}"
+  form_feed    | "\u{c}"
+  next_line    | "\u{85}"
+  line         | "\u{2028}"
+  paragraph    | "\u{2029}"
+}
+
+test "however a file's lines end, it's either refused or all its codes are found" (
+  lines: List<(plain.Word, Ending)>,
+) {
+  file = lines.map(((code, ending)) => "{plain.spell(code)}{ending.text}").join("")
+  listed = parse(file) catch _ {
+    expect lines.any(((_, ending)) => ending is not :lf | :cr_lf)
+    return
+  }
+
+  for (code, _) in lines { expect listed.find(plain.spell(code)).size == 1 }
+}

@@ -1,6 +1,8 @@
 // What counts as a word or a number, in a phrase and in the operator's files alike.
 import unicode
 
+pub const max_phrase_bytes = 256
+
 // A range of bytes in a text. `end` is just past the last one.
 pub data Span { start: Size, end: Size } where start <= end
 
