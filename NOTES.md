@@ -19,6 +19,7 @@
 - An edit replaces whole typed words, so a mark covers whole words too.
 - A code matches whatever its case, even by Turkish rules, whatever spaces are around its punctuation, whichever hyphen or apostrophe it has, and despite characters that can't be seen, in the file or in the phrase. A word that's attached to one by a hyphen or an apostrophe is protected with it.
 - In the vocabulary, repeated words and pairs add up. An entry that isn't a word, such as `mp3`, is skipped, and so is a pair unless both its words are listed by themselves. The log says how many lines were skipped. Any other bad line, or a file with no words, stops the server from starting.
+- A line of the codes file stops the server from starting if it has more than 256 parts, which no phrase could hold, or has a line break other than LF or CR LF inside it. A shorter line is one code, even if it has commas or tabs.
 - A count is from 1 to 10^18, and a work limit from 0 to 100,000,000.
 - The files are read once, at the start.
 - A request with an unknown member is refused.

@@ -79,12 +79,33 @@ fn Codes.add(edit self, keys: [Text]) {
   }
 }
 
-// Reads a file that has one code on each line.
+pub data FileError { line_number: Int }
+
+FileError is Shown {
+  fn text(self) -> LogLine {
+    "line {@line_number} should be one code that fits in a phrase, and end with LF or CR LF"
+  }
+}
+
+fn is_line_break(char: Char) -> Bool { char is '\n'..='\r' | '\u{85}' | '\u{2028}' | '\u{2029}' }
+
+// Reads a file that has one code on each line. Codes that are divided in some other way would be
+// taken for one, and none would be protected, so it fails where it can tell.
 pub fn parse(file: Str) -> Codes {
-  claim every line in file.lines() { result.lists(part_keys(line)) }
+  claim if succeeds {
+    every line in file.lines() { result.lists(part_keys(line)) }
+  }
 
   var codes = Codes {}
-  for line in file.lines() { codes.add(part_keys(line)) }
+  for index, line in file.lines() {
+    keys = part_keys(line)
+    if keys.size > words.max_phrase_bytes or unicode.trim(line).char_list().any(is_line_break) {
+      fail FileError { line_number: index + 1 }
+    }
+
+    codes.add(keys)
+  }
+
   codes
 }
 

@@ -37,14 +37,21 @@ table Piece | listed: Str | typed: Str {
   spaced    | "a b"       | "A\t\u{3000}b"
 }
 
-type Code = List<Piece> where it.size > 0
+// A piece has two parts at most, so any of these could fit in a phrase.
+type Code = List<Piece> where 1 <= it.size <= 128
+
+// Makes any text into a line that a file may have.
+fn as_line(text: Str) -> Text {
+  unicode.split_where(text, is_line_break).join(" ").first_bytes(256)
+}
 
 test "a code is found whole, however it's typed and whatever is around it" (
   code: Code,
-  other_lines: Text,
+  others: List<Text>,
   before: Text,
   after: Text,
 ) {
+  other_lines = others.map(other => as_line(other)).join("\n")
   listed = code.map(piece => copy piece.listed).join("")
   typed = unicode.trim(code.map(piece => copy piece.typed).join(""))
   gap = each(" ", ",", "-", "7")
@@ -55,7 +62,7 @@ test "a code is found whole, however it's typed and whatever is around it" (
 }
 
 test "any code is found where it's typed just as it's listed" (line: Text, before: Text) {
-  code = unicode.trim(line.replace("\n", " ").replace("\u{feff}", ""))
+  code = unicode.trim_where(as_line(line), char => char.is_space() or words.is_format(char))
   if code.is_empty() { return }
   expect found(code, "{before} {code}").has(code)
 }
@@ -99,4 +106,10 @@ test "however a file's lines end, it's either refused or all its codes are found
   }
 
   for (code, _) in lines { expect listed.find(plain.spell(code)).size == 1 }
+}
+
+test "the longest code that a phrase can hold is found, and a longer one is refused" {
+  longest = "+".repeat(256)
+  expect found("  {longest}\r\r\n", longest) == [longest]
+  expect parse("rx\n{longest}+") fails FileError { line_number: 2 }
 }

@@ -122,6 +122,7 @@ fn main() -> u8 {
     return match e {
       io.Error(reason) => io.report(2, "spelling: {reason}")
       vocabulary.FileError(reason) => io.report(2, "spelling: in the vocabulary, {reason}")
+      codes.FileError(reason) => io.report(2, "spelling: in the codes, {reason}")
     }
   }
 
