@@ -57,6 +57,11 @@ expect best("running shoxs") == "running shoes"
 expect best(" \"RED\"  Shose, Zyxwv! ") == " \"RED\"  shoes, Zyxwv! "
 expect best(each("Red running shoes", "MEN’S CAFE\u{301}", "", "?")) is none
 
+// A word is kept or corrected as a whole, whatever joins its letters.
+expect best("wire\u{ad}less key\u{ad}baord") == "wire\u{ad}less keyboard"
+expect best("t\u{2011}shirtt") == "t-shirt"
+expect best("menn‘s") == "men's"
+
 // Numbers and codes stay, though each of these is near a word.
 expect best("shose sise 10 5 4lap top2 3-blu") == "shoes size 10 5 4lap top2 3-blu"
 expect best("whte KAYAX rx pro kayaq") == "white KAYAX rx pro kayak"
@@ -73,6 +78,16 @@ expect is_kept("XJ\u{ad}SHOOS", listed: "XJSHOOS")
 expect is_kept("XJ\u{2011}SHOOS", listed: "XJ-SHOOS")
 expect is_kept("MEN\u{2bc}SS", listed: "MEN'SS")
 expect is_kept("whitte", listed: "WHİTTE")
+
+test "a word that's listed isn't corrected in part" {
+  (listed, typed) = each(
+    ("wireless 9\nwire 1\nlens 1", "wire\u{ad}less"),
+    ("t-shirt 9\nshort 1", "t\u{2011}shirt"),
+    ("র\u{200d}\u{09cd}যাব 9\nযাবে 1", "র\u{200d}\u{09cd}যাব"),
+  )
+  speller = Speller(vocabulary.parse(listed), codes.parse(""))
+  expect speller.suggest(typed, 3, plenty).suggestions.is_empty()
+}
 
 test "with too little work, the answer says so and has what was corrected by then" {
   speller = shop()
