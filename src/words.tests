@@ -1,3 +1,5 @@
+import ./plain
+
 fn parts(text: Str, spans: [Span]) -> List<Text> {
   spans.map(span => copy text[span.start..span.end])
 }
@@ -30,4 +32,35 @@ test "words come in order, and each is a word by itself" (text: Text) {
     expect i == 0 or spans[i - 1].end < span.start
     expect is_one_word(text[span.start..span.end])
   }
+}
+
+// This is rule WB4 of Unicode's word breaking.
+test "no layout character ends a word, but for the zero-width space" {
+  for char in plain.format_chars() {
+    for word in ["a{char}b", "a{char}{char}b", "a{char}\u{301}b", "a{char}-b", "a-{char}b"] {
+      expect is_one_word(word) == (char != '\u{200b}')
+    }
+
+    expect words_in("{char}a{char} {char}b{char}") == ["a", "b"]
+  }
+}
+
+// Each piece can be typed in two ways that look alike.
+table Piece | plain: Str | fancy: Str {
+  letter    | "a"        | "A"
+  accent    | "é"        | "e\u{ad}\u{301}"
+  space     | " "        | "\u{a0}"
+  hyphen    | "-"        | "\u{2010}"
+  unbroken  | "-"        | "\u{2011}"
+  quote     | "'"        | "’"
+  turned    | "'"        | "‘"
+  modifier  | "'"        | "\u{2bc}"
+  soft      | ""         | "\u{ad}"
+  direction | ""         | "\u{200f}"
+}
+
+test "texts that look alike have the same words" (pieces: List<Piece>) {
+  fancy = pieces.map(piece => copy piece.fancy).join("")
+  expect words_in(fancy).map(word => normalize(word))
+    == words_in(pieces.map(piece => copy piece.plain).join(""))
 }
