@@ -50,9 +50,8 @@ fn is_numeral(char: Char) -> Bool {
   unicode.category(char) is :decimal_number | :letter_number | :other_number
 }
 
-// These belong to a word if a letter follows, as in "men's" and "t-shirt". The last two are the
-// invisible joiners of Persian and other scripts.
-fn is_joiner(char: Char) -> Bool { char is '\'' | '’' | '-' | '\u{200c}' | '\u{200d}' }
+// These belong to a word if a letter follows, as in "men's" and "t-shirt".
+fn is_joiner(char: Char) -> Bool { plain_form(char) is '\'' | '-' }
 
 // The spans are inside the text, in order and apart, and each has one whole character or more.
 pub spec fn are_in_order(text: [u8], spans: [Span]) -> Bool {
@@ -66,6 +65,8 @@ pub spec fn are_in_order(text: [u8], spans: [Span]) -> Bool {
     }
 }
 
+type Place = outside | in_word | after_joiner
+
 // Returns the words of a text, in order.
 pub fn find(text: Str) -> List<Span> {
   claim are_in_order(text, result)
@@ -73,27 +74,34 @@ pub fn find(text: Str) -> List<Span> {
     every at in word.start..word.end { text[at] != ' ' }
   }
 
-  var found = List<Span>(), joins_at: Int? = none
+  var found = List<Span>(), place = Place.outside
   spec var done = 0
   for (at, char) in unicode.char_indices(text) {
-    invariant if joins_at is some(joint) and found.last() is some(word) {
-      joint <= done and every i in word.end..joint { text[i] != ' ' }
+    invariant if place is not :outside {
+      found.last() is some(word)
+        and word.end <= done
+        and every i in word.end..done { text[i] != ' ' }
     }
 
     end = at + char.utf8_size()
+    prove at == done and char_at(text, at) == char
+    prove char == ' ' or every i in at..end { text[i] != ' ' }
+    prove if char == ' ' { not is_format(char) }
     spec done = end
-    is_alpha = unicode.is_letter(char)
-    if edit found.last() is some(word) {
-      follows = word.end == at
-      if (follows and (is_alpha or is_mark(char))) or (is_alpha and joins_at == at) {
-        word.end = end
-        continue
+
+    // Layout neither begins a word nor ends one, but for the zero-width space.
+    if is_format(char) and char != '\u{200b}' { continue }
+    if is_letter(char) or (place is :in_word and is_mark(char)) {
+      if place is :outside {
+        found.push(Span { start: at, end })
+      } else {
+        found[found.size - 1].end = end
       }
 
-      if follows and is_joiner(char) { joins_at = end }
+      place = :in_word
+    } else {
+      place = if place is :in_word and is_joiner(char) { :after_joiner } else { :outside }
     }
-
-    if is_alpha { found.push(Span { start: at, end }) }
   }
 
   found
