@@ -89,6 +89,13 @@ test "a word that's listed isn't corrected in part" {
   expect speller.suggest(typed, 3, plenty).suggestions.is_empty()
 }
 
+test "a phrase is offered once, though a word could go on either side of a code" {
+  speller = Speller(vocabulary.parse("abcd 1\nefgh 1\nx 1"), codes.parse("X"))
+  found = speller.suggest(each("abcdx x xefgh", "abcdx X xefgh"), 5, plenty).suggestions
+  expect found.map(offer => offer.phrase.lower_ascii())
+    == ["abcd x x x efgh", "abcd x x efgh", "abcd x efgh"]
+}
+
 test "with too little work, the answer says so and has what was corrected by then" {
   speller = shop()
   typed = "redshoes for the wirles keybaord"
