@@ -74,6 +74,11 @@ pub fn Speller.suggest(self, text: Str, limit: Size, max_work: Size) -> Answer u
     }
   }
 
+  // No phrase is offered twice.
+  claim every j, later in result.suggestions {
+    every earlier in result.suggestions[..j] { earlier.phrase != later.phrase }
+  }
+
   // The search never proposes edits that are refused, which would leave the request unanswered.
   claim Suggestion.of never returned none
 
