@@ -8,6 +8,7 @@ import ./lattice { Lattice, Piece }
 import ./phrase { Phrase }
 import ./suggestion { Edit }
 import ./vocabulary { Vocabulary, WordId }
+import ./words
 
 // A candidate that costs this much more than the best, so is 10,000 times less likely, is dropped.
 const max_gap = 400
@@ -15,7 +16,11 @@ const max_gap = 400
 // Copying a path takes about as long as this many steps, and one more for each of its pieces.
 const path_steps = 10
 
-pub data Candidate { cost: Int, edits: List<Edit> }
+pub data Candidate {
+  cost: Int,
+  edits: List<Edit>,
+  text: Text,  // what the edits give, from the first word
+}
 
 // A piece, and the least that the pieces after it can cost.
 data Choice { piece: Piece, ahead: Int }
@@ -151,20 +156,7 @@ fn Path.extended(self, choice: Choice, cost: Int, lattice: Lattice, known: Vocab
 }
 
 // Paths that cut the letters differently can still come to the same words.
-type Token = known(WordId) | unknown(letters: [Char]) | break_in_phrase
-
-fn Path.tokens(self, lattice: Lattice) -> List<Token> {
-  from lattice
-
-  var tokens = List<Token>()
-  for piece in @pieces {
-    letters = lattice.letters[piece.start..piece.end]
-    tokens.push(if piece.word is some(word) { :known(word) } else { :unknown(letters) })
-    if lattice.is_break(piece.end) { tokens.push(:break_in_phrase) }
-  }
-
-  tokens
-}
+fn Path.gist(self) -> Text { words.gist(@text) }
 
 // Each edit replaces whole typed words, and as few of them as it can.
 fn Path.edits(self, lattice: Lattice, known: Vocabulary) -> List<Edit> {
@@ -227,7 +219,10 @@ fn cost_as_typed(lattice: Lattice, known: Vocabulary) -> Int {
 }
 
 pub spec fn are_allowed(candidates: [Candidate], typed: Phrase, known: Vocabulary) -> Bool {
-  every candidate in candidates { suggestion.are_allowed(candidate.edits, typed, known) }
+  every candidate in candidates {
+    suggestion.are_allowed(candidate.edits, typed, known)
+      and candidate.phrase(typed) == with_opening(candidate.text.bytes, typed)
+  }
 }
 
 // The order of suggestions: by cost, and then by phrase, byte by byte.
@@ -247,13 +242,19 @@ pub spec fn are_in_order(candidates: [Candidate], typed: Phrase) -> Bool {
   }
 }
 
+pub spec fn are_distinct(candidates: [Candidate]) -> Bool {
+  every j, later in candidates {
+    every earlier in candidates[..j] { earlier.text != later.text }
+  }
+}
+
 spec fn has_just_paid(least: Int) -> Bool {
   last Budget.spend(_, steps) returned _ and steps >= least
 }
 
 // What ranking has done so far: pricing a piece is a step, and making or taking up a path is ten.
 pub spec fn steps_owed() -> Int {
-  piece_cost.calls.size + 10 * (Path.extended.calls.size + Path.tokens.calls.size)
+  piece_cost.calls.size + 10 * (Path.extended.calls.size + Path.gist.calls.size)
 }
 
 // Returns up to `limit` candidates that cost less than the phrase as typed, with the best first.
@@ -267,35 +268,45 @@ pub fn rank(
     result.size <= limit and are_allowed(result, lattice.phrase, known)
   }
 
-  claim if succeeds { are_in_order(result, lattice.phrase) }
+  claim if succeeds {
+    are_in_order(result, lattice.phrase) and are_distinct(result)
+  }
 
   // A path is paid for by its length before it's made, and again before it's taken up, and no
   // payment does for two. The 10 is written out, so that lowering `path_steps` can't pass.
   claim before Path.extended(path) { has_just_paid(10 + path.pieces.size) }
-  claim before Path.tokens(path) { has_just_paid(10 + path.pieces.size) }
+  claim before Path.gist(path) { has_just_paid(10 + path.pieces.size) }
   claim steps_owed() <= work.spent_since(old work)
 
   forks = find_forks(lattice, known, edit work)
   best = forks[0].cheapest else panic("the phrase as typed leads to the end")
   ceiling = min(best + max_gap, cost_as_typed(lattice, known) - 1)
 
-  var candidates = List<Candidate>(), queue = Heap<Path>(), visited = Set<(Size, List<Token>)>()
+  var candidates = List<Candidate>(), queue = Heap<Path>(), visited = Set<(Size, Text)>()
   if best <= ceiling { queue.push(Path { total: best }, is_before) }
   while candidates.size < limit and queue.pop(is_before) is some(path) {
     invariant steps_owed() <= work.spent_since(old work)
     invariant is_heap(queue.items(), is_before)
     invariant every waiting in queue.items() { waiting.is_sound(forks, lattice, known) }
     invariant every waiting in queue.items() { waiting.follows(candidates, lattice.phrase) }
-    invariant are_in_order(candidates, lattice.phrase)
+    invariant are_in_order(candidates, lattice.phrase) and are_distinct(candidates)
+    invariant every found in candidates {
+      visited.has((lattice.letters.size, words.gist(found.text)))
+    }
+
     invariant are_allowed(candidates, lattice.phrase, known)
 
     prove path.is_sound(forks, lattice, known) and path.follows(candidates, lattice.phrase)
     prove every waiting in queue.items() { not is_before(waiting, path) }
     at = path.pieces.last()?.end else 0
     work.spend(path_steps + path.pieces.size + forks[at].choices.size)
-    if not visited.add((at, path.tokens(lattice))) { continue }
+    if not visited.add((at, path.gist())) { continue }
     if at == lattice.letters.size {
-      candidates.push(Candidate { cost: path.cost, edits: path.edits(lattice, known) })
+      candidates.push(Candidate {
+        cost: path.cost,
+        edits: path.edits(lattice, known),
+        text: path.text,
+      })
     }
 
     prove path.follows(candidates, lattice.phrase)

@@ -34,7 +34,7 @@ fn Speller.search(self, typed: Phrase, limit: Size, edit best: List<Candidate>, 
     fails OutOfWork {
   proved require best.is_empty()
   claim best.size <= limit and ranking.are_allowed(best, typed, @known)
-  claim ranking.are_in_order(best, typed)
+  claim ranking.are_in_order(best, typed) and ranking.are_distinct(best)
   claim steps_owed() <= work.spent_since(old work) + Int(fails)
 
   var lattice = Lattice(typed, @known), rank_at = 0

@@ -20,6 +20,9 @@ pub fn normalize(word: Str) -> Text {
   unicode.nfc(unicode.lower(plain))
 }
 
+// Texts that differ only in their spacing, or in what `normalize` ignores, have the same gist.
+pub fn gist(text: Str) -> Text { normalize(unicode.words(text).join(" ")) }
+
 fn plain_form(char: Char) -> Char {
   match char {
     '‘' | '’' | '\u{2bc}' => '\''
