@@ -114,6 +114,14 @@ test "with too little work, the answer says so and has what was corrected by the
   expect full.suggestions[0].phrase == "red shoes for the wireless keyboard"
 }
 
+test "a phrase that was found is sent, though the work ran out on the way to the next" {
+  speller = shop()
+  var max_work = 0
+  while speller.suggest("shoxs", 1, max_work).suggestions.is_empty() { max_work += 1 }
+  expect speller.suggest("shoxs", 3, max_work).suggestions.map(found => copy found.phrase)
+    == ["shows"]
+}
+
 // Phrases are built from these, since random text is seldom near a word.
 table Part | text: Str {
   typo     | "shose"
