@@ -196,6 +196,37 @@ test "more work never makes the first suggestion worse" (seed: u32) {
   }
 }
 
+// Until there's a first suggestion, how many were asked for makes no difference to the search. So
+// if a limit of 1 gets one, the same work has found it for any limit.
+test "asking for more suggestions never delays the first one" (seed: u32) {
+  world = make_world(seed)
+  speller = speller_for(world.lines())
+  needed = speller.suggest(world.phrase(), 1, plenty).work
+  least = List
+    .filled_by(needed, steps => steps)
+    .partition_point(steps => speller.suggest(world.phrase(), 1, steps).suggestions.is_empty())
+  expect speller.suggest(world.phrase(), each(2, 5), least).suggestions.first_items(1)
+    == speller.suggest(world.phrase(), 1, least).suggestions
+}
+
+test "with more work, a suggestion only gives way to a better one" (seed: u32) {
+  world = make_world(seed)
+  speller = speller_for(world.lines())
+  needed = speller.suggest(world.phrase(), 5, plenty).work
+  var costs = List<Int>()
+  for part in 0..=40 {
+    found = speller.suggest(world.phrase(), 5, needed * part / 40).suggestions
+    for i, before in costs {
+      expect (found.get(i) is some(now) and now.cost <= before) or before > found[0].cost + 400
+    }
+
+    expect found.all(offer => offer.cost <= found[0].cost + 400)
+    expect Set.of(found.map(offer => offer.phrase.lower_ascii().words().list().join(" "))).size
+      == found.size
+    costs = found.map(offer => offer.cost)
+  }
+}
+
 test "the generated worlds aren't all dull" {
   results = List.filled_by(200, seed => make_world(u32(seed)).suggestions(5))
   expect results.count(found => found.size > 1) > 50
