@@ -234,10 +234,10 @@ spec fn Candidate.phrase(self, typed: Phrase) -> [u8] {
   suggestion.edited(typed.text.bytes, @edits)
 }
 
-pub spec fn are_in_order(candidates: [Candidate], typed: Phrase) -> Bool {
+pub spec fn are_in_order(candidates: [Candidate]) -> Bool {
   every j, later in candidates {
     every earlier in candidates[..j] {
-      is_no_later(earlier.cost, earlier.phrase(typed), later.cost, later.phrase(typed))
+      is_no_later(earlier.cost, earlier.text.bytes, later.cost, later.text.bytes)
     }
   }
 }
@@ -257,20 +257,18 @@ pub spec fn steps_owed() -> Int {
   piece_cost.calls.size + 10 * (Path.extended.calls.size + Path.gist.calls.size)
 }
 
-// Returns up to `limit` candidates that cost less than the phrase as typed, with the best first.
+// Finds up to `limit` candidates that cost less than the phrase as typed, with the best first. If
+// the work runs out, `candidates` has those that it got to.
 pub fn rank(
   lattice: Lattice,
   known: Vocabulary,
   limit: Size,
+  edit candidates: List<Candidate>,
   edit work: Budget,
-) -> List<Candidate> {
-  claim if succeeds {
-    result.size <= limit and are_allowed(result, lattice.phrase, known)
-  }
-
-  claim if succeeds {
-    are_in_order(result, lattice.phrase) and are_distinct(result)
-  }
+) {
+  proved require candidates.is_empty()
+  claim candidates.size <= limit and are_allowed(candidates, lattice.phrase, known)
+  claim are_in_order(candidates) and are_distinct(candidates)
 
   // A path is paid for by its length before it's made, and again before it's taken up, and no
   // payment does for two. The 10 is written out, so that lowering `path_steps` can't pass.
@@ -282,21 +280,21 @@ pub fn rank(
   best = forks[0].cheapest else panic("the phrase as typed leads to the end")
   ceiling = min(best + max_gap, cost_as_typed(lattice, known) - 1)
 
-  var candidates = List<Candidate>(), queue = Heap<Path>(), visited = Set<(Size, Text)>()
+  var queue = Heap<Path>(), visited = Set<(Size, Text)>()
   if best <= ceiling { queue.push(Path { total: best }, is_before) }
   while candidates.size < limit and queue.pop(is_before) is some(path) {
     invariant steps_owed() <= work.spent_since(old work)
     invariant is_heap(queue.items(), is_before)
     invariant every waiting in queue.items() { waiting.is_sound(forks, lattice, known) }
-    invariant every waiting in queue.items() { waiting.follows(candidates, lattice.phrase) }
-    invariant are_in_order(candidates, lattice.phrase) and are_distinct(candidates)
+    invariant every waiting in queue.items() { waiting.follows(candidates) }
+    invariant are_in_order(candidates) and are_distinct(candidates)
     invariant every found in candidates {
       visited.has((lattice.letters.size, words.gist(found.text)))
     }
 
     invariant are_allowed(candidates, lattice.phrase, known)
 
-    prove path.is_sound(forks, lattice, known) and path.follows(candidates, lattice.phrase)
+    prove path.is_sound(forks, lattice, known) and path.follows(candidates)
     prove every waiting in queue.items() { not is_before(waiting, path) }
     at = path.pieces.last()?.end else 0
     work.spend(path_steps + path.pieces.size + forks[at].choices.size)
@@ -309,9 +307,9 @@ pub fn rank(
       })
     }
 
-    prove path.follows(candidates, lattice.phrase)
-    prove every waiting in queue.items() { waiting.follows(candidates, lattice.phrase) } by {
-      following_is_kept(path, waiting, candidates, lattice.phrase)
+    prove path.follows(candidates)
+    prove every waiting in queue.items() { waiting.follows(candidates) } by {
+      following_is_kept(path, waiting, candidates)
     }
 
     before = if path.pieces.last() is some(last) { context_after(lattice, last) } else { none }
@@ -319,7 +317,7 @@ pub fn rank(
       invariant steps_owed() + forks[at].choices.size - i <= work.spent_since(old work)
       invariant is_heap(queue.items(), is_before)
       invariant every waiting in queue.items() { waiting.is_sound(forks, lattice, known) }
-      invariant every waiting in queue.items() { waiting.follows(candidates, lattice.phrase) }
+      invariant every waiting in queue.items() { waiting.follows(candidates) }
 
       cost = path.cost + piece_cost(known, before, choice.piece)
       if cost + choice.ahead > ceiling { continue }
@@ -330,10 +328,30 @@ pub fn rank(
         less_past(longer.text.bytes, path.text.bytes, path.text.size)
       }
 
-      proof following_is_kept(path, longer, candidates, lattice.phrase)
+      proof following_is_kept(path, longer, candidates)
       queue.push(longer, is_before)
     }
   }
+}
 
-  candidates
+// Fills up a ranking that was cut short with the one before it. That had fewer pieces to choose
+// from, so each of its candidates has either been found again or belongs after those that were.
+pub fn top_up(take found: List<Candidate>, earlier: [Candidate], limit: Size) -> List<Candidate> {
+  proved require found.size <= limit and are_in_order(found) and are_distinct(found)
+  claim result.size <= limit and are_in_order(result) and are_distinct(result)
+  claim every kept in result { (old found).has(kept) or earlier.has(kept) }
+
+  for candidate in earlier {
+    if found.size < limit and found.all(ahead => candidate.can_follow(ahead)) {
+      found.push(candidate)
+    }
+  }
+
+  found
+}
+
+fn Candidate.can_follow(self, ahead: Candidate) -> Bool {
+  (ahead.cost < @cost or (ahead.cost == @cost and ahead.text < @text))
+    and @cost <= ahead.cost + max_gap
+    and words.gist(@text) != words.gist(ahead.text)
 }

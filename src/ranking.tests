@@ -12,8 +12,9 @@ fn full_lattice(typed: Str, known: Vocabulary) -> Lattice {
 // Returns each candidate as its cost and its edits.
 fn ranked(typed: Str, counts: Str, limit: Size = 5) -> List<Text> {
   known = vocabulary.parse(counts.replace(",", "\n"))
-  var work = Budget(100_000)
-  rank(full_lattice(typed, known), known, limit, edit work).map(candidate => {
+  var work = Budget(100_000), found = List<Candidate>()
+  rank(full_lattice(typed, known), known, limit, edit found, edit work)
+  found.map(candidate => {
     edits = candidate.edits.map(change => "{typed[change.start..change.end]}>{change.text}")
     "{candidate.cost}: {edits.join(", ")}"
   })
@@ -51,8 +52,9 @@ expect ranked(each("", " 42 ", "zzz"), "red 1") == []
 
 test "a ranking pays for each letter, each piece and each path" {
   known = vocabulary.parse("hat 1")
-  var work = Budget(1000)
-  expect rank(full_lattice("hax hax", known), known, 1, edit work).size == 1
+  var work = Budget(1000), found = List<Candidate>()
+  rank(full_lattice("hax hax", known), known, 1, edit found, edit work)
+  expect found.size == 1
 
   // Each word has two pieces, "hax" and "hat".
   backward_pass = 6 + 4

@@ -28,13 +28,13 @@ pub data Answer {
 // What the search has done so far, counted from its calls and not from what it says it has spent.
 spec fn steps_owed() -> Int { Trie.walk.calls.size + ranking.steps_owed() }
 
-// Keeps the latest ranking in `best`. The limit only decides where this stops, and not what it does
-// before that, so more work never makes the first candidate worse.
+// Keeps the best candidates so far in `best`. The work limit only decides where this stops, and not
+// what it does before that, so more work never makes a candidate worse.
 fn Speller.search(self, typed: Phrase, limit: Size, edit best: List<Candidate>, edit work: Budget)
     fails OutOfWork {
   proved require best.is_empty()
   claim best.size <= limit and ranking.are_allowed(best, typed, @known)
-  claim ranking.are_in_order(best, typed) and ranking.are_distinct(best)
+  claim ranking.are_in_order(best) and ranking.are_distinct(best)
   claim steps_owed() <= work.spent_since(old work) + Int(fails)
 
   var lattice = Lattice(typed, @known), rank_at = 0
@@ -45,7 +45,13 @@ fn Speller.search(self, typed: Phrase, limit: Size, edit best: List<Candidate>, 
     lattice.look_up(lookup, @index, edit work)
     if work.spent >= rank_at or at == lookups.size - 1 {
       spent_before = work.spent
-      best = ranking.rank(lattice, @known, limit, edit work)
+      var found = List<Candidate>()
+      ranking.rank(lattice, @known, limit, edit found, edit work) catch e {
+        best = ranking.top_up(found, best, limit)
+        fail e
+      }
+
+      best = found
       rank_at = work.spent + lookup_share * (work.spent - spent_before)
     }
   }
@@ -99,6 +105,7 @@ pub fn Speller.suggest(self, text: Str, limit: Size, max_work: Size) -> Answer u
   typed = Phrase(text, @protected)
   var best = List<Candidate>(), work = Budget(max_work), is_complete = true
   @search(typed, limit, edit best, edit work) catch _ { is_complete = false }
+  proof ranking.phrases_are_in_order(best, typed, @known)
 
   suggestions = best.map(candidate => {
     Suggestion.of(typed, @known, candidate.edits, candidate.cost)

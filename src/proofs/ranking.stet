@@ -88,17 +88,27 @@ spec fn Path.is_sound(self, forks: [Fork], lattice: Lattice, known: Vocabulary) 
 }
 
 // None of the candidates belongs after this path, or so after any that grows from it.
-spec fn Path.follows(self, candidates: [Candidate], typed: Phrase) -> Bool {
+spec fn Path.follows(self, candidates: [Candidate]) -> Bool {
   every found in candidates {
-    is_no_later(found.cost, found.phrase(typed), @total, with_opening(@text.bytes, typed))
+    is_no_later(found.cost, found.text.bytes, @total, @text.bytes)
   }
 }
 
-proof fn following_is_kept(path: Path, later: Path, candidates: [Candidate], typed: Phrase) {
-  require path.follows(candidates, typed), not is_before(later, path)
-  claim later.follows(candidates, typed)
+proof fn following_is_kept(path: Path, later: Path, candidates: [Candidate]) {
+  require path.follows(candidates), not is_before(later, path)
+  claim later.follows(candidates)
+}
 
-  opening_keeps_order(later.text.bytes, path.text.bytes, typed)
+// Candidates are ordered by their texts, and their phrases all have the same opening before that.
+pub proof fn phrases_are_in_order(candidates: [Candidate], typed: Phrase, known: Vocabulary) {
+  require are_allowed(candidates, typed, known), are_in_order(candidates)
+  claim every j, later in candidates {
+    every earlier in candidates[..j] {
+      is_no_later(earlier.cost, earlier.phrase(typed), later.cost, later.phrase(typed))
+    }
+  } by {
+    opening_keeps_order(later.text.bytes, earlier.text.bytes, typed)
+  }
 }
 
 proof fn opening_keeps_order(a: [u8], b: [u8], typed: Phrase) {
