@@ -16,6 +16,9 @@ const lookup_share = 4
 pub type Speller { known: Vocabulary, index: Trie, protected: Codes }
 
 pub fn Speller.new(take known: Vocabulary, take protected: Codes) -> Speller {
+  // The claims on `suggest` are about the words and codes that were given here.
+  claim identical(result.known, old known) and identical(result.protected, old protected)
+
   Speller { index: Trie(known), known, protected }
 }
 
@@ -64,8 +67,14 @@ pub fn Speller.suggest(self, text: Str, limit: Size, max_work: Size) -> Answer u
   claim result.work <= max_work
   claim steps_owed() <= result.work + Int(not result.is_complete)
 
-  claim result.suggestions.size <= limit
+  // The search gets all the work that's allowed, and the answer says whether that ran out.
+  claim before Speller.search(_, _, _, _, allowed) {
+    allowed.limit == max_work and allowed.spent == 0
+  }
+
   claim result.is_complete == (Speller.search never failed)
+
+  claim result.suggestions.size <= limit
   claim every found in result.suggestions {
     suggestion.fit(found.edits, text.size)
       and found.phrase.bytes == suggestion.edited(text.bytes, found.edits)
