@@ -1,8 +1,10 @@
 # Notes
 
 ## Open questions about the spec
-- **What is a number?** Taken as anything between spaces that has a numeral of any script in it, so all of `3.5mm`, `xj-900` and `½in` is left alone. A number that's spelled out, such as `fourty`, is an ordinary word.
-- **Which product codes are protected?** Those with a digit, as above, and those in a file that the operator supplies. A listed code counts only where it isn't run together with other letters, or a short code would freeze every word that contains it.
+- **Is a code still protected when it's typed with other spacing?** Taken as no. The codes are those with a digit, and those in a file that the operator supplies. A listed code counts only as its own row of letter runs and punctuation. So with `KAYAX` listed, `KAYAXshoes` becomes `kayak shoes` and `KAY AX` becomes `kayak`, and with `WHT-TOPP` listed, `WHT TOPP` and `WHT–TOPP` (an en dash) may change. This matters most in languages that have no spaces. The alternative is to protect a code inside longer words too, but a short code would then freeze every word that contains it, so it needs a least length.
+- **What is a number?** Taken as anything between spaces that has a digit of any script, a fraction or a similar sign in it, so all of `3.5mm`, `xj-900` and `½in` is left alone. A number that's written in letters is an ordinary word, so `viii` may become `vii`, and `三百元` may become `五百元`. Listing such numbers as codes protects them where they stand alone. The alternative is to protect Roman and Chinese numerals, which would also freeze words such as `mix`.
+- **What is the best so far?** Taken as the best phrases that have been ranked. Ranking is done at intervals, so a word that was looked up since the last one is left out. The intervals grow with `limit`, so a cut-short request for five phrases can get a worse first one than a request for one. The alternative is to keep work back for a last ranking, but then more work could give a worse answer.
+- **Whose rules of case apply to words?** Unicode's default lower case. So `STRASSE` is offered `straße` and Turkish `ISPARTA` is offered `ısparta`, as if they were mistyped, and a listed `İstanbul` comes back with an extra dot. The alternative is to fold case as for codes, which would make one word of `Maße` and `Masse`, or to have a setting for the language.
 - **Is the phrase as typed a suggestion?** No. A phrase is only suggested if it's likelier than what was typed, so a good phrase gets an empty list.
 - **Who may ask?** Anyone who can reach the port. A reply can be much larger than its request, and a UDP sender can be forged, so the port has to stay on a private network.
 
