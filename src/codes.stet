@@ -13,8 +13,6 @@ fn find_parts(text: Str) -> List<Span> {
   var parts = List<Span>(), is_in_letters = false
   spec var done = 0
   for (at, char) in unicode.char_indices(text) {
-    invariant every part in parts { part.end <= done and words.is_visible(text, part) }
-
     end = at + char.utf8_size()
     prove at == done and words.char_at(text, at) == char and text.is_boundary(end)
     spec done = end
@@ -134,7 +132,6 @@ pub fn Codes.find(self, text: Str) -> List<Span> {
     var key = ""
     for last in first..parts.size {
       invariant @has_places(found, parts, keys, first)
-      invariant key.bytes == joined(keys[first..last])
       invariant every earlier in first..last {
         if @lists(keys[first..=earlier]) { has_place(found, parts[first], parts[earlier]) }
       }

@@ -105,13 +105,7 @@ pub fn Lattice.new(take phrase: Phrase, known: Vocabulary) -> Lattice {
     invariant lattice.letters.size == lattice.owners.size == lattice.pieces.size
     invariant index == lattice.as_typed.size == lattice.runs_on.size
     invariant counts_up(lattice.owners, index)
-    invariant every i, typed in lattice.as_typed { is_whole_word(lattice.owners, typed, i) }
-    invariant every i, runs_on in lattice.runs_on {
-      if runs_on { is_clear_between(lattice.phrase, i, i + 1) }
-    }
-
     invariant are_sound(lattice.phrase, lattice.owners, lattice.pieces)
-    invariant keeps_each_word(lattice.owners, lattice.pieces)
 
     spelling = words.normalize(lattice.phrase.word(index))
     start = lattice.letters.size

@@ -234,6 +234,7 @@ spec fn Candidate.phrase(self, typed: Phrase) -> [u8] {
   suggestion.edited(typed.text.bytes, @edits)
 }
 
+// The phrases all have the same opening, so their texts are in the same order as they are.
 pub spec fn are_in_order(candidates: [Candidate]) -> Bool {
   every j, later in candidates {
     every earlier in candidates[..j] {

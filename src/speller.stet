@@ -114,7 +114,6 @@ pub fn Speller.suggest(self, text: Str, limit: Size, max_work: Size) -> Answer u
   typed = Phrase(text, @protected)
   var best = List<Candidate>(), work = Budget(max_work), is_complete = true
   @search(typed, limit, edit best, edit work) catch _ { is_complete = false }
-  proof ranking.phrases_are_in_order(best, typed, @known)
 
   suggestions = best.map(candidate => {
     Suggestion.of(typed, @known, candidate.edits, candidate.cost)

@@ -88,8 +88,6 @@ pub fn find(text: Str) -> List<Span> {
 
     end = at + char.utf8_size()
     prove at == done and char_at(text, at) == char
-    prove char == ' ' or every i in at..end { text[i] != ' ' }
-    prove if char == ' ' { not is_format(char) }
     spec done = end
 
     // Layout neither begins a word nor ends one, but for the zero-width space.

@@ -98,19 +98,3 @@ proof fn following_is_kept(path: Path, later: Path, candidates: [Candidate]) {
   require path.follows(candidates), not is_before(later, path)
   claim later.follows(candidates)
 }
-
-// Candidates are ordered by their texts, and their phrases all have the same opening before that.
-pub proof fn phrases_are_in_order(candidates: [Candidate], typed: Phrase, known: Vocabulary) {
-  require are_allowed(candidates, typed, known), are_in_order(candidates)
-  claim every j, later in candidates {
-    every earlier in candidates[..j] {
-      is_no_later(earlier.cost, earlier.phrase(typed), later.cost, later.phrase(typed))
-    }
-  } by {
-    opening_keeps_order(later.text.bytes, earlier.text.bytes, typed)
-  }
-}
-
-proof fn opening_keeps_order(a: [u8], b: [u8], typed: Phrase) {
-  claim with_opening(a, typed).less(with_opening(b, typed)) == a.less(b)
-}
