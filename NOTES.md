@@ -18,7 +18,7 @@
 
 ## Other rules
 - Words are compared in lower case, and without regard to how an accent is encoded, to which apostrophe (`'` `’` `‘` `ʼ`) or hyphen is used, or to hidden characters such as a soft hyphen. A corrected word comes back in that plain form, and the rest of the phrase stays as it was typed.
-- An edit replaces whole typed words, so a mark covers whole words too. The only invisible character that ends a word is a space, which includes the zero-width space.
+- An edit replaces whole typed words, so a mark covers whole words too. A layout character, such as a soft hyphen, doesn't end a word, but a zero-width space does.
 - A code matches whatever its case, even by Turkish rules, whatever spaces are around its punctuation, whichever hyphen or apostrophe it has, and despite characters that can't be seen, in the file or in the phrase. A word that's attached to one by a hyphen or an apostrophe is protected with it.
 - In the vocabulary, repeated words and pairs add up. An entry that isn't a word, such as `mp3`, is skipped, and so is a pair unless both its words are listed by themselves. The log says how many lines were skipped. Any other bad line, or a file with no words, stops the server from starting.
 - A line of the codes file stops the server from starting if it has more than 256 parts, which no phrase could hold, or has a line break other than LF or CR LF inside it. A shorter line is one code, even if it has commas or tabs.
