@@ -79,6 +79,46 @@ expect is_kept("XJ\u{2011}SHOOS", listed: "XJ-SHOOS")
 expect is_kept("MEN\u{2bc}SS", listed: "MEN'SS")
 expect is_kept("whitte", listed: "WHİTTE")
 
+const sample_counts: Str = embed "../sample/counts.txt"
+
+// Asks with the sample vocabulary, five listed codes and the server's default limits.
+fn ask_catalog(typed: Str) -> List<Suggestion> {
+  listed = codes.parse("KAYAX\nRX PRO\nSHOOS-900\nWHITT-LAPP\nTOPP")
+  answer = Speller(vocabulary.parse(sample_counts), listed).suggest(typed, 3, 500_000)
+  expect answer.is_complete
+  answer.suggestions
+}
+
+fn offers(typed: Str) -> List<(Text, Int)> {
+  ask_catalog(typed).map(found => (copy found.phrase, found.cost))
+}
+
+// A code of five letters and digits or more is kept however it's spaced.
+expect offers(each("KAYAXshoes", "redkayax", "KAYAXs", "KAY AX", "kay-ax")) == []
+expect offers(each("SHOOS 900", "WHITT LAPP", "WHITT–LAPP")) == []
+
+// The words that hold it stay and cost nothing, and the rest is still corrected.
+expect offers("wirless KAYAXshoes keybaord") == [("wireless KAYAXshoes keyboard", 1134)]
+
+expect ask_catalog("wirless KAYAXshoes keybaord")[0].edits.map(e => (e.start, e.end, copy e.text))
+  == [(0, 7, "wireless"), (19, 27, "keyboard")]
+
+expect offers("whittlapp stnad") == [("whittlapp stand", 576)]
+
+expect offers("lap top KAY AX stnad")
+  == [("laptop KAY AX stand", 1022), ("lap top KAY AX stand", 1188)]
+
+expect offers("kaya xhoes wirless") == [("kaya xhoes wireless", 558)]
+
+// Part of a code, or a near miss, is corrected like anything else.
+expect offers("shoos 90") == [("shows 90", 528), ("shoes 90", 546)]
+expect offers("WHITT") == [("white", 522)]
+expect offers("kayazshoes") == [("kayak shoes", 1104), ("kayak shows", 1386)]
+
+// A shorter code is kept only where it stands by itself.
+expect offers("redtopp") == [("red top", 947)]
+expect offers("red topp") == []
+
 test "a word that's listed isn't corrected in part" {
   (listed, typed) = each(
     ("wireless 9\nwire 1\nlens 1", "wire\u{ad}less"),
