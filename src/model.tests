@@ -157,6 +157,58 @@ test "the speller agrees with the model, whatever the order of the file" (seed: 
   expect speller_for(world.lines().reversed()).suggest(world.phrase(), limit, plenty) == answer
 }
 
+// The phrase's letters and digits in a row. Those that are in a gap have an owner of -1.
+fn World.row(self) -> List<Place> {
+  var row = List<Place>()
+  for owner, typed in @typed {
+    for letter in typed.word.lower_ascii().chars { row.push(Place { letter, owner }) }
+    for letter in typed.gap.chars {
+      if letter is not ' ' | '~' { row.push(Place { letter, owner: -1 }) }
+    }
+  }
+
+  row
+}
+
+// A word that has any of a long code is no more than a gap between the others.
+fn World.suggestions_with(self, long_code: [Char]) -> List<(Int, Text)> {
+  row = @row()
+  var held = Set<Int>()
+  for at in 0..row.size {
+    stretch = row[at..].first_items(long_code.size)
+    if stretch.map(place => place.letter) == long_code {
+      held.extend(stretch.map(place => place.owner))
+    }
+  }
+
+  var rest = World { ..self, typed: [] }, opening = ""
+  for index, typed in @typed {
+    if not held.has(index) {
+      rest.typed.push(typed)
+    } else if rest.typed.is_empty() {
+      opening.add(typed.word + typed.gap)
+    } else {
+      rest.typed[rest.typed.size - 1].gap.add(typed.word + typed.gap)
+    }
+  }
+
+  rest.suggestions(5).map(((cost, text)) => (cost, opening + text))
+}
+
+test "the speller agrees with the model around a long code" (seed: u32) {
+  var world = make_world(seed), rng = random.new(seed)
+  world.typed.push(Typed { word: mistype(edit rng, world.counts.keys()), gap: "" })
+
+  // The code is from the phrase, unless that's too short.
+  var code = world.row().map(place => place.letter)
+  code.grow_to(6, 'a')
+  code = code[rng.below(code.size - 4)..].first_items(5 + rng.below(2))
+  listed = codes.parse("XJ\n" + code.map(letter => "{letter}").join(each("", "-")))
+  speller = Speller(vocabulary.parse(world.lines().join("\n")), listed)
+  found = speller.suggest(world.phrase(), 5, plenty).suggestions
+  expect found.map(offer => (offer.cost, copy offer.phrase)) == world.suggestions_with(code)
+}
+
 // With equal counts and no pairs, most suggestions tie with another.
 fn make_level_world(seed: u32) -> World {
   var world = make_world(seed)
