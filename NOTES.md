@@ -1,7 +1,6 @@
 # Notes
 
 ## Open questions about the spec
-- **Is a code still protected when it's typed with other spacing?** Taken as no. The codes are those with a digit, and those in a file that the operator supplies. A listed code counts only as its own row of letter runs and punctuation. So with `KAYAX` listed, `KAYAXshoes` becomes `kayak shoes` and `KAY AX` becomes `kayak`, and with `WHT-TOPP` listed, `WHT TOPP` and `WHT–TOPP` (an en dash) may change. This matters most in languages that have no spaces. The alternative is to protect a code inside longer words too, but a short code would then freeze every word that contains it, so it needs a least length.
 - **What is a number?** Taken as anything between spaces that has a digit of any script, a fraction or a similar sign in it, so all of `3.5mm`, `xj-900` and `½in` is left alone. A number that's written in letters is an ordinary word, so `viii` may become `vii`, and `三百元` may become `五百元`. Listing such numbers as codes protects them where they stand alone. The alternative is to protect Roman and Chinese numerals, which would also freeze words such as `mix`.
 - **What is the best so far?** Taken as the best phrases that have been ranked. Ranking is done at intervals, so a word that was looked up since the last one is left out. The intervals grow with `limit`, so a cut-short request for five phrases can get a worse first one than a request for one. The alternative is to keep work back for a last ranking, but then more work could give a worse answer.
 - **Whose rules of case apply to words?** Unicode's default lower case. So `STRASSE` is offered `straße` and Turkish `ISPARTA` is offered `ısparta`, as if they were mistyped, and a listed `İstanbul` comes back with an extra dot. The alternative is to fold case as for codes, which would make one word of `Maße` and `Masse`, or to have a setting for the language.
@@ -11,17 +10,20 @@
 ## Rules that must always hold
 1. Every word that a suggestion brings in is in the vocabulary.
 2. My numbers and protected product codes are never altered.
-3. The reported edits turn my phrase into exactly the suggestion, and the marks show the changed parts.
-4. The same request gets the same suggestions in the same order, and ties always break the same way.
-5. No phrase takes more than the work limit. If the limit cuts a search short, I get the best found so far, and I'm told so.
-6. No datagram stops the server, or gets two servers answering each other forever.
+3. If I type all the letters and digits of a listed code that has five or more, in order and with no others among them, no suggestion alters them, however I space or punctuate them and whatever they're run together with.
+4. A phrase that holds no such code gets the same suggestions as it would without rule 3.
+5. The reported edits turn my phrase into exactly the suggestion, and the marks show the changed parts.
+6. The same request gets the same suggestions in the same order, and ties always break the same way.
+7. No phrase takes more than the work limit. If the limit cuts a search short, I get the best found so far, and I'm told so.
+8. No datagram stops the server, or gets two servers answering each other forever.
 
 ## Other rules
 - Words are compared in lower case, and without regard to how an accent is encoded, to which apostrophe (`'` `’` `‘` `ʼ`) or hyphen is used, or to hidden characters such as a soft hyphen. A corrected word comes back in that plain form, and the rest of the phrase stays as it was typed.
 - An edit replaces whole typed words, so a mark covers whole words too. A layout character, such as a soft hyphen, doesn't end a word, but a zero-width space does.
 - A code matches whatever its case, even by Turkish rules, whatever spaces are around its punctuation, whichever hyphen or apostrophe it has, and despite characters that can't be seen, in the file or in the phrase. A word that's attached to one by a hyphen or an apostrophe is protected with it.
+- A code's letters and digits are counted as it's listed, so `Maße` has four and `MASSE` has five, though they match each other. A digit is any numeral, such as `²` or `½`. Any combining mark on a letter is its accent, so `KAYAX` isn't in `kayax́s`. A mark on anything else is a sign. A variation selector or a joiner counts for nothing in a code of five or more.
 - In the vocabulary, repeated words and pairs add up. An entry that isn't a word, such as `mp3`, is skipped, and so is a pair unless both its words are listed by themselves. The log says how many lines were skipped. Any other bad line, or a file with no words, stops the server from starting.
-- A line of the codes file stops the server from starting if it has more than 256 parts, which no phrase could hold, or has a line break other than LF or CR LF inside it. A shorter line is one code, even if it has commas or tabs.
+- A line of the codes file stops the server from starting if it has more than 256 parts, which no phrase could hold as it's listed, or has a line break other than LF or CR LF inside it. A shorter line is one code, even if it has commas or tabs.
 - A count is from 1 to 10^18, and a work limit from 0 to 100,000,000.
 - The files are read once, at the start.
 - A request with an unknown member is refused.

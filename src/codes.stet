@@ -1,10 +1,12 @@
 // The product codes that the operator has asked to protect.
 import unicode
+import ./long_codes { LongCodes }
 import ./words { Span }
 
 // A code is compared as a row of parts, so its case and the spaces between its parts don't matter.
 // `is_whole` has each code's first part, its first two, and so on, and says which are whole codes.
-pub type Codes { is_whole: Map<Text, Bool> = Map() }
+// A long code is also in `long`, which finds it where its parts differ.
+pub type Codes { is_whole: Map<Text, Bool> = Map(), long: LongCodes }
 
 // A part is a run of letters, or any other single character that isn't a space or for layout.
 fn find_parts(text: Str) -> List<Span> {
@@ -30,12 +32,7 @@ fn find_parts(text: Str) -> List<Span> {
   parts
 }
 
-// name_key folds case fully, so that "STRASSE" matches the code "Straße". Turkish pairs İ with i
-// and I with ı, so all four count as one letter.
-fn part_key(text: Str, part: Span) -> Text {
-  folded = unicode.name_key(words.normalize(text[part.start..part.end]))
-  folded.replace("i\u{307}", "i").replace("ı", "i") + " "
-}
+fn part_key(text: Str, part: Span) -> Text { words.fold(text[part.start..part.end]) + " " }
 
 fn part_keys(text: Str) -> List<Text> {
   claim result.size == find_parts(text).size
@@ -94,7 +91,9 @@ pub fn parse(file: Str) -> Codes {
     every line in file.lines() { result.lists(part_keys(line)) }
   }
 
-  var codes = Codes {}
+  claim if succeeds { identical(result.long, LongCodes(file.lines())) }
+
+  var codes = Codes { long: LongCodes(file.lines()) }
   for index, line in file.lines() {
     keys = part_keys(line)
     if keys.size > words.max_phrase_bytes or unicode.trim(line).char_list().any(is_line_break) {
@@ -120,8 +119,8 @@ spec fn Codes.has_places(self, found: [Span], parts: [Span], keys: [Text], count
   }
 }
 
-// Returns every place where a code stands in `text`. The places may overlap.
-pub fn Codes.find(self, text: Str) -> List<Span> {
+// Returns every place where `text` has a code's own row of parts.
+fn Codes.find_by_parts(self, text: Str) -> List<Span> {
   claim every span in result { words.is_visible(text, span) }
   claim @has_places(result, find_parts(text), part_keys(text), find_parts(text).size)
 
@@ -152,6 +151,16 @@ pub fn Codes.find(self, text: Str) -> List<Span> {
   }
 
   found
+}
+
+// Returns spans that cover every code in `text`. They may overlap.
+pub fn Codes.find(self, text: Str) -> List<Span> {
+  claim every span in result { words.is_visible(text, span) }
+  claim every span: Span {
+    result.has(span) == (@find_by_parts(text).has(span) or @long.find(text).has(span))
+  }
+
+  @find_by_parts(text) + @long.find(text)
 }
 
 // Wherever a text has the same row of parts as a line of the file, that place is found. How a text

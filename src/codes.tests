@@ -1,7 +1,7 @@
 import ./plain
 
 fn found(file: Str, text: Str) -> List<Text> {
-  parse(file).find(text).map(span => copy text[span.start..span.end])
+  parse(file).find_by_parts(text).map(span => copy text[span.start..span.end])
 }
 
 expect found("", "kallax") == []
@@ -105,7 +105,7 @@ test "however a file's lines end, it's either refused or all its codes are found
     return
   }
 
-  for (code, _) in lines { expect listed.find(plain.spell(code)).size == 1 }
+  for (code, _) in lines { expect listed.find_by_parts(plain.spell(code)).size == 1 }
 }
 
 test "the longest code that a phrase can hold is found, and a longer one is refused" {

@@ -32,9 +32,12 @@ pub type Word = List<Letter> where 1 <= it.size <= 7
 pub fn spell(word: [Letter]) -> Text { word.map(letter => copy letter.text).join("") }
 
 // Every character that only affects how text is laid out, such as a soft hyphen.
-pub fn format_chars() -> List<Char> {
+pub fn format_chars() -> List<Char> { chars_with("Cf") }
+
+// Every character that's in one of Unicode's categories, or has one of its properties.
+pub fn chars_with(property: Str) -> List<Char> {
   var chars = List<Char>()
-  ranges = unicode.category_ranges("Cf") else panic("it's a category")
+  ranges = unicode.property_ranges(property) else panic("it's a property")
   for range in ranges.chunks(2) {
     for code in range[0]..=range[1] {
       chars.push(Char.of(u32(code)) else panic("it's a character"))

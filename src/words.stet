@@ -20,6 +20,13 @@ pub fn normalize(word: Str) -> Text {
   unicode.nfc(unicode.lower(plain))
 }
 
+// The form in which codes are compared. name_key folds case fully, so that "STRASSE" matches the
+// code "Straße". Turkish pairs İ with i and I with ı, so all four count as one letter.
+pub fn fold(text: Str) -> Text {
+  if text.bytes.is_ascii() { return text.lower_ascii() }
+  unicode.name_key(normalize(text)).replace("i\u{307}", "i").replace("ı", "i")
+}
+
 // Texts that differ only in their spacing, or in what `normalize` ignores, have the same gist.
 pub fn gist(text: Str) -> Text { normalize(unicode.words(text).join(" ")) }
 
@@ -49,7 +56,7 @@ pub fn is_mark(char: Char) -> Bool {
   unicode.category(char) is :nonspacing_mark | :spacing_mark | :enclosing_mark
 }
 
-fn is_numeral(char: Char) -> Bool {
+pub fn is_numeral(char: Char) -> Bool {
   unicode.category(char) is :decimal_number | :letter_number | :other_number
 }
 
@@ -72,7 +79,7 @@ type Place = outside | in_word | after_joiner
 
 // Returns the words of a text, in order.
 pub fn find(text: Str) -> List<Span> {
-  claim are_in_order(text, result)
+  claim are_in_order(text, result) and every word in result { is_visible(text, word) }
   claim every word in result {
     every at in word.start..word.end { text[at] != ' ' }
   }

@@ -1,0 +1,168 @@
+// Codes that are long enough to be recognized by their letters and digits alone, however those are
+// spaced and whatever they're run together with.
+import unicode
+import ./words { Span }
+
+// A code with fewer letters and digits than this would freeze too many ordinary words.
+const min_symbols = 5
+
+// A symbol is a digit, or a letter with its accents. `key` is where it is in its row's key, and
+// `place` is the digit, or the letter's whole word, in the text.
+data Symbol { key: Span, place: Span }
+
+// A text's symbols with nothing between them, in the form in which codes are compared.
+type Row { key: List<u8> = [], symbols: List<Symbol> = [] }
+  claim every symbol in @symbols { symbol.key.start < symbol.key.end <= @key.size }
+  claim every j, later in @symbols {
+    every i in 0..j {
+      @symbols[i].key.end + j - i <= later.key.end and @symbols[i].place.end <= later.place.end
+    }
+  }
+
+fn begins_symbol(char: Char) -> Bool { words.is_letter(char) or words.is_numeral(char) }
+
+// Unicode files some characters that can't be seen under accents or letters.
+fn without_invisibles(text: Str) -> Text {
+  if text.bytes.is_ascii() { return text }
+  unicode.split_where(text, unicode.is_default_ignorable).join("")
+}
+
+// This counts before case is folded, which would make two letters of ß.
+fn count_symbols(code: Str) -> Size {
+  unicode.nfc(without_invisibles(code)).char_list().count(begins_symbol)
+}
+
+// Returns each word and each digit of a text, in order.
+fn find_places(text: Str) -> List<Span> {
+  claim every place in result { words.is_visible(text, place) }
+  claim every j, later in result {
+    every i in 0..j { result[i].end <= later.end }
+  }
+
+  var places = words.find(text)
+  for (at, char) in unicode.char_indices(text) {
+    if words.is_numeral(char) { places.push(Span { start: at, end: at + char.utf8_size() }) }
+  }
+
+  places.sorted_by(place => place.end)
+}
+
+fn Row.add(edit self, folded: Str, place: Span) {
+  proved require every symbol in @symbols { symbol.place.end <= place.end }
+  claim @symbols.size >= old @symbols.size
+  claim every i, symbol in @symbols {
+    symbol.place == if i < old @symbols.size { (old @symbols)[i].place } else { place }
+  }
+
+  var is_in_symbol = false
+  for char in folded.chars {
+    start = @key.size
+    if begins_symbol(char) {
+      @key.extend("{char}")
+      @symbols.push(Symbol { key: Span { start, end: @key.size }, place })
+      is_in_symbol = true
+    } else if is_in_symbol and words.is_mark(char) {
+      @key.extend("{char}")
+      @symbols[@symbols.size - 1].key.end = @key.size
+    } else {
+      is_in_symbol = false
+    }
+  }
+}
+
+fn Row.of(text: Str) -> Row {
+  claim every symbol in result.symbols { words.is_visible(text, symbol.place) }
+
+  var row = Row {}
+  for place in find_places(text) {
+    row.add(words.fold(without_invisibles(text[place.start..place.end])), place)
+  }
+
+  row
+}
+
+fn Row.stretch(self, first: Size, last: Size) -> [u8] {
+  @key[@symbols[first].key.start..@symbols[last].key.end]
+}
+
+fn Row.place(self, first: Size, last: Size) -> Span {
+  Span { start: @symbols[first].place.start, end: @symbols[last].place.end }
+}
+
+pub type LongCodes { keys: Set<List<u8>>, longest: Size }
+  claim every key in @keys { key.size <= @longest }
+
+// Keeps the codes that are long enough.
+pub fn LongCodes.new(codes: [Str]) -> LongCodes {
+  // The 5 is written out, so that changing `min_symbols` can't pass.
+  claim every code in codes {
+    if count_symbols(code) >= 5 { result.keys.has(Row.of(code).key) }
+  }
+
+  claim every key in result.keys {
+    any code in codes { count_symbols(code) >= 5 and Row.of(code).key == key }
+  }
+
+  var keys = Set<List<u8>>(), longest = 0
+  for code in codes {
+    if count_symbols(code) < min_symbols { continue }
+    key = Row.of(code).key
+    longest = max(longest, key.size)
+    keys.add(key)
+  }
+
+  LongCodes { keys, longest }
+}
+
+// Returns spans that cover every place where `text` has a code's letters and digits, with the whole
+// of any word that the code begins or ends in. It looks up stretches of the text, so it takes
+// no longer for having more codes.
+pub fn LongCodes.find(self, text: Str) -> List<Span> {
+  claim every span in result { words.is_visible(text, span) }
+  claim @are_covered(result, Row.of(text), Row.of(text).symbols.size)
+  claim every span in result { @is_at(span, Row.of(text)) }
+
+  row = Row.of(text)
+  var found = List<Span>()
+  for first in 0..row.symbols.size {
+    invariant @are_covered(found, row, first)
+
+    for last in reverse first..min(first + @longest, row.symbols.size) {
+      if @keys.has(row.stretch(first, last)) {
+        found.push(row.place(first, last))
+        break  // A shorter code from here would cover no more.
+      }
+    }
+  }
+
+  found
+}
+
+// Every code that begins at one of the first `count` symbols is covered.
+spec fn LongCodes.are_covered(self, found: [Span], row: Row, count: Int) -> Bool {
+  count <= row.symbols.size and every first in 0..count {
+    every last in first..row.symbols.size {
+      if @keys.has(row.stretch(first, last)) { words.cover(found, row.place(first, last)) }
+    }
+  }
+}
+
+// The span is the place of a code.
+spec fn LongCodes.is_at(self, span: Span, row: Row) -> Bool {
+  any first in 0..row.symbols.size {
+    any last in first..row.symbols.size {
+      @keys.has(row.stretch(first, last)) and span == row.place(first, last)
+    }
+  }
+}
+
+// Wherever a text has the symbols of a listed code with five or more, that place is covered. How a
+// text's symbols are read and counted, and which count as the same, are only tested.
+pub proof fn no_long_code_is_missed(codes: [Str], code: Str, text: Str, first: Size, last: Size) {
+  require codes.has(code), count_symbols(code) >= 5
+  require first <= last < Row.of(text).symbols.size
+  require Row.of(text).stretch(first, last) == Row.of(code).key
+  claim if LongCodes(codes) returns long and long.find(text) returns found {
+    words.cover(found, Row.of(text).place(first, last))
+  }
+}
