@@ -1,5 +1,6 @@
-// Runs the built server on real sockets, with a large vocabulary, the longest phrases and a flood.
-// It starts in an empty folder, with the program's path in PROGRAM and a free port in PORT.
+// Runs the built server on real sockets, with a large vocabulary and catalog, the longest phrases
+// and a flood. It starts in an empty folder, with the program's path in PROGRAM and a free port in
+// PORT.
 import exec
 import io
 import json
@@ -10,6 +11,7 @@ import tasks
 
 const word_count = 300_000
 const pair_count = 1_000_000
+const code_count = 100_000
 
 // Random words of few letters are far more crowded than a language's, which makes the search work
 // hard. "x" and "y" are so common that "xy" is a little better split.
@@ -29,6 +31,14 @@ fn write_vocabulary() {
   }
 
   io.save("counts.txt", file)
+}
+
+// The codes have every length, and a row of z's is the beginning of each but never a whole one,
+// which is the hardest case for finding them.
+fn write_codes() {
+  var file = "KEYBAORD-7\n"
+  for number in 1..code_count { file.add("{"Z".repeat(number % 250)}Q{number}\n") }
+  io.save("codes.txt", file)
 }
 
 fn send(socket: net.Socket, phrase: Str, limit: Int) {
@@ -75,6 +85,28 @@ fn check_phrases(socket: net.Socket) {
   }
 }
 
+fn check_codes(socket: net.Socket) {
+  if first_phrase(ask(socket, "wirless key baord 7")) != "wireless key baord 7" {
+    panic("a code wasn't kept")
+  }
+
+  // With no steps for the search, the time is that of finding the codes, which is about 1 ms. The
+  // best of several tries leaves out a busy machine's delays.
+  for phrase in ["z".repeat(256), "z ".repeat(128), "z".repeat(249) + "q99999"] {
+    request = json.object().put("phrase", phrase).put("max_work", 0).finish()
+    var fastest = 10s
+    for _ in 0..20 {
+      start = Clock.monotonic()
+      if Udp.write(socket, request) is not :sent { panic("the request wasn't sent") }
+      if receive(socket, 10s) is none { panic("no reply came") }
+      fastest = min(fastest, Clock.monotonic() - start)
+    }
+
+    Console.print("the codes were looked for in {fastest}")
+    if fastest > 10ms { panic("a large catalog slows a request down") }
+  }
+}
+
 fn hard_phrase() -> Text { "abcdefghijklkjih".repeat(16) }
 
 // Sends many seconds of work at once. The server has to shed it, and not make later requests wait.
@@ -100,14 +132,25 @@ fn main() {
   program = Env.get("PROGRAM") else panic("PROGRAM isn't set")
   port = settings.port("PORT") else panic("PORT isn't set")
   write_vocabulary()
-  command =
-    exec.any_program(program, ["--listen", "127.0.0.1:{port}", "--vocabulary", "counts.txt"])
+  write_codes()
+  start = Clock.monotonic()
+  command = exec.any_program(program, [
+    "--listen",
+    "127.0.0.1:{port}",
+    "--vocabulary",
+    "counts.txt",
+    "--protected",
+    "codes.txt",
+  ])
   :started(server) = exec.start(command, exec.Start { output: :pipe, error: :inherit })
     else panic("the server didn't start")
   if Exec.stream(server, :output)?.next() is none { panic("the server didn't start") }
+  Console.print("the files were loaded in {Clock.monotonic() - start}")
+  if Clock.monotonic() - start > 30s { panic("the files should load in seconds") }
 
   :ok(socket) = Udp.connect("127.0.0.1", port) else panic("there's no socket")
   check_phrases(socket)
+  check_codes(socket)
   check_flood(socket)
   if exec.stop(server, :term, 10s) is not :exited(0) { panic("the server didn't stop cleanly") }
 }
