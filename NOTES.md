@@ -1,11 +1,7 @@
 # Notes
 
 ## Open questions about the spec
-- **What is a number?** Taken as anything between spaces that has a digit of any script, a fraction or a similar sign in it, so all of `3.5mm`, `xj-900` and `½in` is left alone. A number that's written in letters is an ordinary word, so `viii` may become `vii`, and `三百元` may become `五百元`. Listing such numbers as codes protects them where they stand alone. The alternative is to protect Roman and Chinese numerals, which would also freeze words such as `mix`.
-- **What is the best so far?** Taken as the best phrases that have been ranked. Ranking is done at intervals, so a word that was looked up since the last one is left out. The intervals grow with `limit`, so a cut-short request for five phrases can get a worse first one than a request for one. The alternative is to keep work back for a last ranking, but then more work could give a worse answer.
-- **Whose rules of case apply to words?** Unicode's default lower case. So `STRASSE` is offered `straße` and Turkish `ISPARTA` is offered `ısparta`, as if they were mistyped, and a listed `İstanbul` comes back with an extra dot. The alternative is to fold case as for codes, which would make one word of `Maße` and `Masse`, or to have a setting for the language.
-- **Is the phrase as typed a suggestion?** No. A phrase is only suggested if it's likelier than what was typed, so a good phrase gets an empty list.
-- **Who may ask?** Anyone who can reach the port. A reply can be much larger than its request, and a UDP sender can be forged, so the port has to stay on a private network.
+None.
 
 ## Rules that must always hold
 1. Every word that a suggestion brings in is in the vocabulary.
@@ -18,6 +14,11 @@
 8. No datagram stops the server, or gets two servers answering each other forever.
 
 ## Other rules
+- A number is anything between spaces that has a digit of any script, a fraction or a similar sign in it, so all of `3.5mm`, `xj-900` and `½in` is left alone. A number that's written in letters is an ordinary word, so `viii` may become `vii`, and `三百元` may become `五百元`. An operator who needs one kept can list it as a code.
+- The best so far means the best phrases that have been ranked. Ranking is done at intervals that grow with `limit`, so a cut-short request for five phrases can get a worse first one than a request for one.
+- The phrase as typed is not a suggestion, so a good phrase gets an empty list.
+- Anyone who can reach the port may ask, so it has to stay on a private network.
+- Words use Unicode's default lower case. So `STRASSE` is offered `straße`, Turkish `ISPARTA` is offered `ısparta`, and a listed `İstanbul` comes back with an extra dot.
 - Words are compared in lower case, and without regard to how an accent is encoded, to which apostrophe (`'` `’` `‘` `ʼ`) or hyphen is used, or to hidden characters such as a soft hyphen. A corrected word comes back in that plain form, and the rest of the phrase stays as it was typed.
 - An edit replaces whole typed words, so a mark covers whole words too. A layout character, such as a soft hyphen, doesn't end a word, but a zero-width space does.
 - A code matches whatever its case, even by Turkish rules, whatever spaces are around its punctuation, whichever hyphen or apostrophe it has, and despite characters that can't be seen, in the file or in the phrase. A word that's attached to one by a hyphen or an apostrophe is protected with it.
