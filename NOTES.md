@@ -1,7 +1,7 @@
 # Notes
 
 ## Open questions about the spec
-None.
+- Should a vocabulary word of any length be finished? The file has no limit on a word, and a reply has to fit in one datagram, so one huge word would cost every request that it finishes its whole reply. For now, a word of more than 2,000 bytes is never offered as a finish.
 
 ## Rules that must always hold
 1. Every word that a suggestion brings in is in the vocabulary.
@@ -12,6 +12,9 @@ None.
 6. The same request gets the same suggestions in the same order, and ties always break the same way.
 7. No phrase takes more than the work limit. If the limit cuts a search short, I get the best found so far, and I'm told so.
 8. No datagram stops the server, or gets two servers answering each other forever.
+9. Only the word that I'm still typing is ever finished. `rest` is never empty and is the very end of the suggestion. What comes before it in that word is what I typed last, but for spaces, at most one typo, and the plain form that corrected words take.
+10. A request without `typing`, or with it false, gets the same reply as if the server couldn't finish words.
+11. With 300,000 words and two million pairs, a single letter, alone or after one common word, gets a complete reply under the default limit, even if a fifth of the words begin with it. Such a file loads in seconds.
 
 ## Other rules
 - A number is anything between spaces that has a digit of any script, a fraction or a similar sign in it, so all of `3.5mm`, `xj-900` and `½in` is left alone. A number that's written in letters is an ordinary word, so `viii` may become `vii`, and `三百元` may become `五百元`. An operator who needs one kept can list it as a code.
@@ -21,6 +24,9 @@ None.
 - Words use Unicode's default lower case. So `STRASSE` is offered `straße`, Turkish `ISPARTA` is offered `ısparta`, and a listed `İstanbul` comes back with an extra dot.
 - Words are compared in lower case, and without regard to how an accent is encoded, to which apostrophe (`'` `’` `‘` `ʼ`) or hyphen is used, or to hidden characters such as a soft hyphen. A corrected word comes back in that plain form, and the rest of the phrase stays as it was typed.
 - An edit replaces whole typed words, so a mark covers whole words too. A layout character, such as a soft hyphen, doesn't end a word, but a zero-width space does.
+- Anything at all after the last word closes it, even a character that can't be seen. A `typing` of null is a bad request.
+- A stem's letters are those of its plain form, so an apostrophe, a hyphen or an accent that can't be joined to its letter counts as one. A capital `Σ` at the end of a word is a final `ς`, so `ΚΟΣ` doesn't begin `κοσμος`, though `κοσ` does.
+- If a phrase can be reached from several stems at the same cost, it gets the shortest `rest`.
 - A code matches whatever its case, even by Turkish rules, whatever spaces are around its punctuation, whichever hyphen or apostrophe it has, and despite characters that can't be seen, in the file or in the phrase. A word that's attached to one by a hyphen or an apostrophe is protected with it.
 - A code's letters and digits are counted as it's listed, so `Maße` has four and `MASSE` has five, though they match each other. A digit is any numeral, such as `²` or `½`. Any combining mark on a letter is its accent, so `KAYAX` isn't in `kayax́s`. A mark on anything else is a sign. A variation selector or a joiner counts for nothing in a code of five or more.
 - In the vocabulary, repeated words and pairs add up. An entry that isn't a word, such as `mp3`, is skipped, and so is a pair unless both its words are listed by themselves. The log says how many lines were skipped. Any other bad line, or a file with no words, stops the server from starting.
