@@ -191,7 +191,7 @@ pub fn Lattice.look_up(edit self, lookup: Lookup, index: Trie, edit work: Budget
     <= work.spent_since(old work) + Int(fails)
 
   Lookup { start, typos } = lookup
-  for found in index.matches(@letters[start..@reach(lookup)], typos, edit work) {
+  for found in index.matches(@letters[start..@reach(lookup)], typos, edit work).words {
     work.spend(1)
     end = start + found.size
     if typos > @allowed_typos(start, end) or not @seen.add((start, end, found.word)) { continue }

@@ -1,33 +1,38 @@
-// Finds the vocabulary's words that are within a few typos of some letters.
+// Finds the vocabulary's words that are within a few typos of some letters, or that begin so.
 import ./budget { Budget }
-import ./vocabulary { Vocabulary, WordId }
+import ./vocabulary { Vocabulary, WordId, WordRange }
 
 // A node's children lie side by side, in the order of their letters. The root comes first.
-data Node { letter: Char, word: WordId? = none, first_child: Size = 0, child_count: Size = 0 }
+data Node {
+  letter: Char,
+  longer: WordRange,      // the words that go on from here
+  is_word: Bool = false,  // If one ends here, it comes just before those.
+  first_child: Size = 0,
+  child_count: Size = 0,
+}
 
 pub type Trie { nodes: List<Node> }
 
-// The words from `first` up to `end`, which all begin with the same `prefix_size` bytes.
-data Family { first: Int, end: Int, prefix_size: Int }
-
 pub fn Trie.new(known: Vocabulary) -> Trie {
-  var nodes: List<Node> = [Node { letter: ' ' }], families = Deque<Family>(), parent = 0
-  families.push_back(Family { first: 0, end: known.entries.size, prefix_size: 0 })
-  while families.pop_front() is some(family) {
+  root = Node { letter: ' ', longer: WordRange { first: 0, end: known.entries.size } }
+  var nodes: List<Node> = [root], prefix_sizes = Deque<Int>(), parent = 0
+  prefix_sizes.push_back(0)
+  while prefix_sizes.pop_front() is some(prefix_size) {
     first_child = nodes.size
+    family = nodes[parent].longer
     for index in family.first..family.end {
-      var rest = known.entries[index].spelling[family.prefix_size..]
+      var rest = known.entries[index].spelling[prefix_size..]
       letter = rest.next_char() else {
-        nodes[parent].word = WordId(index)
+        nodes[parent].is_word = true
+        nodes[parent].longer.first = index + 1
         continue
       }
 
       if nodes.size > first_child and nodes[nodes.size - 1].letter == letter {
-        families[families.size - 1].end = index + 1
+        nodes[nodes.size - 1].longer.end = index + 1
       } else {
-        nodes.push(Node { letter })
-        prefix_size = family.prefix_size + letter.utf8_size()
-        families.push_back(Family { first: index, end: index + 1, prefix_size })
+        nodes.push(Node { letter, longer: WordRange { first: index, end: index + 1 } })
+        prefix_sizes.push_back(prefix_size + letter.utf8_size())
       }
     }
 
@@ -52,6 +57,11 @@ fn Trie.child(self, node: Node, letter: Char) -> Node? {
 // A word that the first `size` letters could have been meant as.
 pub data Match { word: WordId, size: Size }
 
+pub data Found {
+  words: Set<Match> = Set(),
+  longer: List<WordRange> = [],  // the words that all the letters could be the beginning of
+}
+
 // Goes on from `node`, which the letters before `at` have led to, with `typos` still to spare.
 // allow(deep-input): Each call uses up a letter or a typo, and a phrase is short.
 fn Trie.walk(
@@ -60,11 +70,14 @@ fn Trie.walk(
   letters: [Char],
   at: Size,
   typos: Size,
-  edit found: Set<Match>,
+  edit found: Found,
   edit work: Budget,
 ) {
   require at <= letters.size
-  claim every each in found { (old found).has(each) or 1 <= each.size <= letters.size }
+  claim every each in found.words {
+    (old found).words.has(each) or 1 <= each.size <= letters.size
+  }
+
   claim Trie.walk.calls.size + Int(succeeds) <= work.spent_since(old work)
 
   // A step pays for one visit, which searches for three children at most.
@@ -73,8 +86,12 @@ fn Trie.walk(
   decreases letters.size - at + typos
 
   work.spend(1)
-  if at > 0 and node.word is some(word) { found.add(Match { word, size: at }) }
+  if at > 0 and node.is_word {
+    found.words.add(Match { word: WordId(node.longer.first - 1), size: at })
+  }
+
   has_more = at < letters.size
+  if not has_more and node.child_count > 0 { found.longer.push(node.longer) }
   if has_more and @child(node, letters[at]) is some(child) {
     @walk(child, letters, at + 1, typos, edit found, edit work)
   }
@@ -104,16 +121,17 @@ fn Trie.walk(
   }
 }
 
-// Returns each word that's at most `typos` typos from some beginning of `letters`. A typo is a
+// Returns each word that's at most `typos` typos from some beginning of `letters`, and in ranges
+// that may overlap, each that goes on from a beginning that's as near to all of them. A typo is a
 // wrong, missing or extra letter, or a swap of two neighbors. Each node that's visited costs a
 // step.
-pub fn Trie.matches(self, letters: [Char], typos: Size, edit work: Budget) -> Set<Match> {
+pub fn Trie.matches(self, letters: [Char], typos: Size, edit work: Budget) -> Found {
   claim Trie.walk.calls.size <= work.spent_since(old work) + Int(fails)
   claim if succeeds {
-    every each in result { 1 <= each.size <= letters.size }
+    every each in result.words { 1 <= each.size <= letters.size }
   }
 
-  var found = Set<Match>()
+  var found = Found {}
   @walk(@nodes[0], letters, 0, typos, edit found, edit work)
   found
 }

@@ -7,7 +7,7 @@ fn near(typed: Str, typos: Size, limit: Size = 10_000) -> List<Text> {
   known = vocabulary.parse("form 1\nfrom 1\nfor 1\nforum 1\nfarm 1\nfirms 1")
   var work = Budget(limit)
   Trie(known)
-    .matches(typed.char_list(), typos, edit work)
+    .matches(typed.char_list(), typos, edit work).words
     .filter(found => found.size == typed.size)
     .map(found => copy known.entry(found.word).spelling)
     .sorted()
@@ -38,5 +38,22 @@ test "it finds just what comparing with every word finds" (
   }
 
   var work = Budget(1_000_000)
-  expect Trie(known).matches(letters, typos, edit work) == expected
+  expect Trie(known).matches(letters, typos, edit work).words == expected
+}
+
+test "it finds just the words that have a near beginning and go on from it" (
+  first: Word,
+  others: List<Word>,
+  typed: Word,
+  typos: Typos,
+) {
+  known = vocabulary.parse(([first] + others).map(word => "{spell(word)} 1").join("\n"))
+  letters = spell(typed).char_list()
+  var work = Budget(1_000_000)
+  ranges = Trie(known).matches(letters, typos, edit work).longer
+  for index, entry in known.entries {
+    word = entry.spelling.char_list()
+    expect ranges.any(range => range.first <= index < range.end)
+      == List.filled_by(word.size, size => distance(letters, word[..size])).any(far => far <= typos)
+  }
 }

@@ -7,6 +7,9 @@ import ./words
 // A word's place in alphabetical order, so nothing depends on the order of the file's lines.
 pub type WordId = distinct Int
 
+// The words from `first` up to `end`. Those that have the same beginning are always such a range.
+pub data WordRange { first: Int, end: Int }
+
 type Count = Int where 1 <= it <= 1_000_000_000_000_000_000
 
 pub data Entry {
