@@ -21,7 +21,7 @@ pub data Entry {
 pub type Vocabulary {
   pub readonly entries: List<Entry>,
   pub readonly ids: Map<Text, WordId>,
-  pair_costs: Map<(WordId, WordId), Int>,
+  pub readonly pair_costs: Map<(WordId, WordId), Int>,
   pub readonly rarest_cost: Int,
   pub readonly skipped_lines: Int,
 }
