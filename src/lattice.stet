@@ -1,15 +1,19 @@
 // The ways of reading a phrase. The letters of its free words are laid in one row with no spaces,
 // and a piece reads a stretch of that row as one word. Any chain of pieces from one end to the
-// other is a candidate, so wrong letters, joins and splits all combine.
+// other is a candidate, so wrong letters, joins and splits all combine. If the last word is still
+// being typed, the last piece may also read its stretch as just the beginning of a word.
 import ./budget { Budget }
 import ./phrase { Phrase }
+import ./prices { Prices }
+import ./stems
 import ./trie { Trie }
-import ./vocabulary { Vocabulary, WordId }
+import ./vocabulary { Vocabulary, WordId, WordRange }
 import ./words
 
 // These are on the vocabulary's scale, so a typo is taken to happen once in 1,000 words.
 const typo_cost = 300
 const space_cost = 200  // for a missing space or an extra one
+const finishing_cost = 50
 
 pub data Piece {
   start: Size,
@@ -17,7 +21,11 @@ pub data Piece {
   word: WordId?,  // none for a word that isn't in the vocabulary, and is left as it was typed
   cost: Int,      // of all but the vocabulary's word
   is_as_typed: Bool = false,
+  rest_size: Size = 0,  // the bytes at the end of a finished word that haven't been typed
 }
+
+// The words that the letters from some position to the end can be finished as.
+data Stem { typos: Size, ranges: List<WordRange> }
 
 pub type Lattice {
   pub readonly phrase: Phrase,
@@ -27,6 +35,12 @@ pub type Lattice {
   pub readonly pieces: List<List<Piece>> = [],  // by where they start
   runs_on: List<Bool> = [],                     // for each typed word
   seen: Set<(Size, Size, WordId)> = Set(),
+  stems: Map<Size, List<Stem>> = Map(),          // by where they start
+  finished: Set<(Size, Size, WordId?)> = Set(),  // each stem's start and typos, and a word before
+
+  // The finished words that are only worth trying after one word, by their start and that word.
+  // Among `pieces`, every reading of the word before would be priced with every other's pairs.
+  endings: Map<(Size, WordId), List<Piece>> = Map(),
 }
   claim @letters.size == @owners.size == @pieces.size
   claim @phrase.words.size == @as_typed.size == @runs_on.size
@@ -136,6 +150,23 @@ pub fn Lattice.is_break(self, at: Size) -> Bool {
   at == 0 or (@is_boundary(at) and not @runs_on[@owners[at - 1]])
 }
 
+// Returns the word that the piece after this one can form a pair with.
+pub fn Lattice.context_after(self, piece: Piece) -> WordId? {
+  if @is_break(piece.end) { none } else { piece.word }
+}
+
+// Returns the pieces that may come at this position after this word, besides those in `pieces`.
+pub fn Lattice.endings_after(self, at: Size, before: WordId?) -> [Piece] {
+  word = before else return []
+  @endings.get((at, word)) else []
+}
+
+// Whether a join, a split or a stem with these letters may have a typo.
+fn Lattice.has_room_for_typo(self, start: Size, end: Size) -> Bool {
+  // A typo could swallow a lone letter beyond a space, and turn "vitamin k" into "vitamin".
+  end - start >= 4 and not @is_boundary(start + 1) and not @is_boundary(end - 1)
+}
+
 // Short words are near too many others to be corrected. The most goes to a long word that's
 // certainly wrong, and that nothing is joined to or split from.
 fn Lattice.allowed_typos(self, start: Size, end: Size) -> Size {
@@ -145,8 +176,21 @@ fn Lattice.allowed_typos(self, start: Size, end: Size) -> Size {
     return if size < 3 { 0 } else if size < 6 or typed.word is not none { 1 } else { 2 }
   }
 
-  // A typo could swallow a lone letter beyond a space, and turn "vitamin k" into "vitamin".
-  if size < 4 or @is_boundary(start + 1) or @is_boundary(end - 1) { 0 } else { 1 }
+  Int(@has_room_for_typo(start, end))
+}
+
+// Whether these letters are a stem that may be finished with this many typos.
+fn Lattice.may_finish(self, start: Size, end: Size, typos: Size) -> Bool {
+  @phrase.is_open
+    and end == @letters.size
+    and (end - start > 1 or @is_boundary(start))
+    and (typos == 0 or (typos == 1 and @has_room_for_typo(start, end)))
+}
+
+// A join pays for the spaces that it removes, and a split's later piece for the one that it adds.
+fn Lattice.change_cost(self, start: Size, end: Size, typos: Size) -> Int {
+  spaces = @owners[end - 1] - @owners[start] + Int(not @is_boundary(start))
+  typos * typo_cost + spaces * space_cost
 }
 
 // A search of the vocabulary for the pieces that begin at `start` and have this many typos.
@@ -191,13 +235,61 @@ pub fn Lattice.look_up(edit self, lookup: Lookup, index: Trie, edit work: Budget
     <= work.spent_since(old work) + Int(fails)
 
   Lookup { start, typos } = lookup
-  for found in index.matches(@letters[start..@reach(lookup)], typos, edit work).words {
+  reach = @reach(lookup)
+  near = index.matches(@letters[start..reach], typos, edit work)
+  for found in near.words {
     work.spend(1)
     end = start + found.size
     if typos > @allowed_typos(start, end) or not @seen.add((start, end, found.word)) { continue }
 
-    spaces = @owners[end - 1] - @owners[start] + Int(not @is_boundary(start))
-    cost = typos * typo_cost + spaces * space_cost
+    cost = @change_cost(start, end, typos)
     @pieces[start].push(Piece { start, end, word: found.word, cost })
+  }
+
+  if not near.longer.is_empty() and @may_finish(start, reach, typos) {
+    work.spend(near.longer.size)
+    @stems.get_or_insert(start, []).push(Stem { typos, ranges: prices.outermost(near.longer) })
+  }
+}
+
+// Returns where a chain could come to a stem, both with no word before and with each that ends
+// there.
+fn Lattice.ways_into_stems(self, edit work: Budget) -> Set<(Size, WordId?)> {
+  var ways = Set<(Size, WordId?)>()
+  ways.add((0, none))
+  for pieces in @pieces {
+    work.spend(pieces.size)
+    for piece in pieces {
+      if not @stems.has(piece.end) { continue }
+      ways.add((piece.end, none))
+      ways.add((piece.end, @context_after(piece)))
+    }
+  }
+
+  ways
+}
+
+// Finishes the stems that have been found so far. A stem can begin thousands of words, so it gets
+// just the `count` cheapest by themselves, and the `count` cheapest pairs for each word before it.
+// A phrase that ended in any other word would have `count` phrases ahead of it.
+pub fn Lattice.finish(edit self, known: Vocabulary, costs: Prices, count: Size, edit work: Budget) {
+  if @stems.is_empty() { return }
+  end = @letters.size
+  for (start, before) in @ways_into_stems(edit work) {
+    for stem in @stems.get(start) else continue {
+      if not @finished.add((start, stem.typos, before)) { continue }
+      cost = @change_cost(start, end, stem.typos) + finishing_cost
+      for word in costs.cheapest(before, stem.ranges, count, edit work) {
+        work.spend(end - start)
+        rest_size = stems.rest_size(@letters[start..], known.entry(word).spelling, stem.typos > 0)
+          else panic("the trie found a beginning that fits")
+        piece = Piece { start, end, word, cost, rest_size }
+        if before is some(first) {
+          @endings.get_or_insert((start, first), []).push(piece)
+        } else {
+          @pieces[start].push(piece)
+        }
+      }
+    }
   }
 }

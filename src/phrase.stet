@@ -6,6 +6,7 @@ pub type Phrase {
   pub readonly text: Text,
   pub readonly protected: List<Span>,  // the numbers and the product codes
   pub readonly words: List<Span>,      // the words that have no part in those
+  pub readonly is_open: Bool,          // whether the last of the words is still being typed
 } where every span in protected { span.end <= text.size }
   claim words.are_in_order(@text, @words)
   claim every span in @protected { words.is_visible(@text, span) }
@@ -16,7 +17,7 @@ pub spec fn is_clear(protected: [Span], start: Int, end: Int) -> Bool {
   every span in protected { end <= span.start or span.end <= start }
 }
 
-pub fn Phrase.new(text: Str, protected_codes: Codes) -> Phrase {
+pub fn Phrase.new(text: Str, protected_codes: Codes, is_typing: Bool = false) -> Phrase {
   claim result.text == text
   claim every span: Span {
     if words.is_number(text.bytes, span) or protected_codes.find(text).has(span) {
@@ -26,7 +27,8 @@ pub fn Phrase.new(text: Str, protected_codes: Codes) -> Phrase {
 
   protected = words.find_numbers(text) + protected_codes.find(text)
   free = words.find(text).filter(word => not protected.any(span => span.overlaps(word)))
-  Phrase { text, protected, words: free }
+  is_open = is_typing and free.last() is some(last) and last.end == text.size
+  Phrase { text, protected, words: free, is_open }
 }
 
 pub fn Phrase.word(self, index: Int) -> Str { @text[@words[index].start..@words[index].end] }

@@ -10,7 +10,7 @@ pub const max_datagram_bytes = 65_507
 // These limits keep every reply inside one datagram.
 pub type Id = Text where it.size <= 64, "must be at most 64 bytes"
 pub type Typed = Text where it.size <= words.max_phrase_bytes, "must be at most 256 bytes"
-pub type Limit = Int where 1 <= it <= 5
+pub type Limit = Int where 1 <= it <= speller.max_limit
 
 pub type Work = Int where 0 <= it <= 100_000_000
 

@@ -19,7 +19,8 @@ const path_steps = 10
 pub data Candidate {
   cost: Int,
   edits: List<Edit>,
-  text: Text,  // what the edits give, from the first word
+  text: Text,       // what the edits give, from the first word
+  rest_size: Size,  // the bytes at its end that finish a word, if any do
 }
 
 // A piece, and the least that the pieces after it can cost.
@@ -42,11 +43,6 @@ fn piece_cost(known: Vocabulary, before: WordId?, piece: Piece) -> Int {
     } else {
       known.entry(word).cost
     }
-}
-
-// Returns the word that the piece after this one can form a pair with.
-fn context_after(lattice: Lattice, piece: Piece) -> WordId? {
-  if lattice.is_break(piece.end) { none } else { piece.word }
 }
 
 fn Fork.new(take choices: List<Choice>, known: Vocabulary) -> Fork {
@@ -111,8 +107,13 @@ fn find_forks(lattice: Lattice, known: Vocabulary, edit work: Budget) -> List<Fo
         choice.piece.start == start and is_sound(choice, forks, lattice, known)
       }
 
-      ahead =
-        forks[piece.end].cost_after(context_after(lattice, piece), known, edit work) else continue
+      before = lattice.context_after(piece)
+      var ahead = forks[piece.end].cost_after(before, known, edit work) else continue
+      for ending in lattice.endings_after(piece.end, before) {
+        work.spend(1)
+        ahead = min(ahead, piece_cost(known, before, ending))
+      }
+
       choices.push(Choice { piece, ahead })
     }
 
@@ -122,18 +123,26 @@ fn find_forks(lattice: Lattice, known: Vocabulary, edit work: Budget) -> List<Fo
   forks
 }
 
+// Returns every way of going on from a position, after this word.
+fn choices_at(at: Size, before: WordId?, forks: [Fork], lattice: Lattice) -> List<Choice> {
+  forks[at].choices + lattice.endings_after(at, before).map(piece => Choice { piece, ahead: 0 })
+}
+
 // A chain of pieces from the start of the phrase.
 data Path {
   pieces: List<Piece> = [],
   cost: Int = 0,
-  total: Int,       // with the cheapest way of finishing
-  text: Text = "",  // as the suggestion would have it, from its first word
+  total: Int,           // with the cheapest way of finishing
+  text: Text = "",      // as the suggestion would have it, from its first word
+  rest_size: Size = 0,  // that of its last piece
 }
 
-// Ties go to the text that comes first, byte by byte. Going on from a path can't lower its total or
-// move its text earlier, so the finished paths leave the queue in this order too.
+// Ties go to the text that comes first, byte by byte, and then to the shorter rest. Going on from a
+// path can't lower its total or move its text earlier, so the whole paths leave the queue in this
+// order too.
 fn is_before(a: Path, b: Path) -> Bool {
-  a.total < b.total or (a.total == b.total and a.text < b.text)
+  if a.total != b.total { return a.total < b.total }
+  a.text < b.text or (a.rest_size < b.rest_size and a.text == b.text)
 }
 
 fn spelling(known: Vocabulary, piece: Piece) -> Str {
@@ -152,7 +161,13 @@ fn Path.extended(self, choice: Choice, cost: Int, lattice: Lattice, known: Vocab
   owner = lattice.owners[piece.end - 1]
   word = if piece.is_as_typed { lattice.phrase.word(owner) } else { spelling(known, piece) }
   gap: Str = if lattice.is_boundary(piece.end) { lattice.phrase.gap_after(owner) } else { " " }
-  Path { pieces: @pieces + [piece], cost, total: cost + choice.ahead, text: "{@text}{word}{gap}" }
+  Path {
+    pieces: @pieces + [piece],
+    cost,
+    total: cost + choice.ahead,
+    text: "{@text}{word}{gap}",
+    rest_size: piece.rest_size,
+  }
 }
 
 // Paths that cut the letters differently can still come to the same words.
@@ -212,7 +227,7 @@ fn cost_as_typed(lattice: Lattice, known: Vocabulary) -> Int {
   var cost = 0, before: WordId? = none
   for piece in lattice.as_typed {
     cost += piece_cost(known, before, piece)
-    before = context_after(lattice, piece)
+    before = lattice.context_after(piece)
   }
 
   cost
@@ -298,13 +313,16 @@ pub fn rank(
     prove path.is_sound(forks, lattice, known) and path.follows(candidates)
     prove every waiting in queue.items() { not is_before(waiting, path) }
     at = path.pieces.last()?.end else 0
-    work.spend(path_steps + path.pieces.size + forks[at].choices.size)
+    before = if path.pieces.last() is some(last) { lattice.context_after(last) } else { none }
+    choices = choices_at(at, before, forks, lattice)
+    work.spend(path_steps + path.pieces.size + choices.size)
     if not visited.add((at, path.gist())) { continue }
     if at == lattice.letters.size {
       candidates.push(Candidate {
         cost: path.cost,
         edits: path.edits(lattice, known),
         text: path.text,
+        rest_size: path.rest_size,
       })
     }
 
@@ -313,9 +331,8 @@ pub fn rank(
       following_is_kept(path, waiting, candidates)
     }
 
-    before = if path.pieces.last() is some(last) { context_after(lattice, last) } else { none }
-    for i, choice in forks[at].choices {
-      invariant steps_owed() + forks[at].choices.size - i <= work.spent_since(old work)
+    for i, choice in choices {
+      invariant steps_owed() + choices.size - i <= work.spent_since(old work)
       invariant is_heap(queue.items(), is_before)
       invariant every waiting in queue.items() { waiting.is_sound(forks, lattice, known) }
       invariant every waiting in queue.items() { waiting.follows(candidates) }

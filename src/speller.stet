@@ -3,6 +3,7 @@ import ./budget { Budget, OutOfWork }
 import ./codes { Codes }
 import ./lattice { Lattice }
 import ./phrase { Phrase }
+import ./prices { Prices }
 import ./ranking { Candidate }
 import ./suggestion { Suggestion }
 import ./trie { Trie }
@@ -13,13 +14,17 @@ import ./words { Span }
 // ranking. So there's always a recent answer to fall back on, and ranking takes a small share.
 const lookup_share = 4
 
-pub type Speller { known: Vocabulary, index: Trie, protected: Codes }
+// The most suggestions that a request can ask for. A stem is finished in this many ways even if it
+// asks for fewer, so that asking for more never delays the first.
+pub const max_limit = 5
+
+pub type Speller { known: Vocabulary, index: Trie, costs: Prices, protected: Codes }
 
 pub fn Speller.new(take known: Vocabulary, take protected: Codes) -> Speller {
   // The claims on `suggest` are about the words and codes that were given here.
   claim identical(result.known, old known) and identical(result.protected, old protected)
 
-  Speller { index: Trie(known), known, protected }
+  Speller { index: Trie(known), costs: Prices(known), known, protected }
 }
 
 pub data Answer {
@@ -47,6 +52,7 @@ fn Speller.search(self, typed: Phrase, limit: Size, edit best: List<Candidate>, 
 
     lattice.look_up(lookup, @index, edit work)
     if work.spent >= rank_at or at == lookups.size - 1 {
+      lattice.finish(@known, @costs, max(limit, max_limit), edit work)
       spent_before = work.spent
       var found = List<Candidate>()
       ranking.rank(lattice, @known, limit, edit found, edit work) catch e {
@@ -60,8 +66,15 @@ fn Speller.search(self, typed: Phrase, limit: Size, edit best: List<Candidate>, 
   }
 }
 
-// Returns up to `limit` suggestions, with the best first.
-pub fn Speller.suggest(self, text: Str, limit: Size, max_work: Size) -> Answer uses nothing {
+// Returns up to `limit` suggestions, with the best first. If `is_typing`, the last word may be
+// unfinished.
+pub fn Speller.suggest(
+  self,
+  text: Str,
+  limit: Size,
+  max_work: Size,
+  is_typing: Bool = false,
+) -> Answer uses nothing {
   // The work is within the limit, and covers every visit, price and path, but for the one visit to
   // the trie that may have been turned away.
   claim result.work <= max_work
@@ -111,12 +124,12 @@ pub fn Speller.suggest(self, text: Str, limit: Size, max_work: Size) -> Answer u
     }
   }
 
-  typed = Phrase(text, @protected)
+  typed = Phrase(text, @protected, is_typing)
   var best = List<Candidate>(), work = Budget(max_work), is_complete = true
   @search(typed, limit, edit best, edit work) catch _ { is_complete = false }
 
   suggestions = best.map(candidate => {
-    Suggestion.of(typed, @known, candidate.edits, candidate.cost)
+    Suggestion.of(typed, @known, candidate.edits, candidate.cost, candidate.rest_size)
       else panic("the search proposed edits that break a rule")
   })
 

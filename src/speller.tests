@@ -119,6 +119,79 @@ expect offers("kayazshoes") == [("kayak shoes", 1104), ("kayak shows", 1386)]
 expect offers("redtopp") == [("red top", 947)]
 expect offers("red topp") == []
 
+const sample_codes: Str = embed "../sample/codes.txt"
+
+// Asks while typing, with the sample files and the server's default work limit.
+fn ask_typing(typed: Str, limit: Size = 3, counts_file: Str = sample_counts) -> List<Suggestion> {
+  speller = Speller(vocabulary.parse(counts_file), codes.parse(sample_codes))
+  answer = speller.suggest(typed, limit, 500_000, is_typing: true)
+  expect answer.is_complete
+  answer.suggestions
+}
+
+// Returns each suggestion and its cost, with any rest in brackets.
+fn finishes(typed: Str, limit: Size = 3, counts_file: Str = sample_counts) -> List<Text> {
+  ask_typing(typed, limit, counts_file).map(found => {
+    rest = found.rest else return "{found.phrase} {found.cost}"
+    expect rest.end == found.phrase.size
+    "{found.phrase[..rest.start]}[{found.phrase[rest.start..]}] {found.cost}"
+  })
+}
+
+// The last word is finished along with the other corrections, and only while it's being typed.
+expect finishes("wireless keyb") == ["wireless keyb[oard] 360"]
+expect finishes("Wirless KEYB") == ["wireless keyb[oard] 660"]
+expect offers("wireless keyb") == []
+
+// A pair makes a finished word cheaper, but not across punctuation.
+expect finishes("s") == ["s[hows] 278", "s[hoes] 296", "s[ize] 308"]
+expect finishes("running s") == ["running s[hoes] 316", "running s[hows] 536", "running s[ize] 566"]
+
+expect finishes("running, sh")
+  == ["running, sh[ows] 536", "running, sh[oes] 554", "running, sh[elf] 614"]
+
+// A stem can come from a split or a join, but one letter has to be the whole word.
+expect finishes("runningsh", limit: 5)
+  == ["running sh[oes] 516", "running sh[ows] 736", "running sh[elf] 814", "running 858"]
+
+expect finishes("runnings") == ["running 558"]
+expect finishes("key bo") == ["keybo[ard] 526"]
+expect ask_typing("key bo")[0].edits == [suggestion.Edit { start: 0, end: 6, text: "keyboard" }]
+expect finishes(each("key,bo", "key 4 bo", "key KAYAX bo")) == []
+
+// A stem of four letters may have one typo, unless a space cuts off its first or last letter.
+expect finishes("kyeb") == ["keyb[oard] 626"]
+expect finishes("keybx") == ["keybo[ard] 626"]
+expect finishes("keybao") == ["keyboa[rd] 626"]
+expect finishes("ke ybx") == ["keybo[ard] 826"]
+expect finishes(each("kyb", "kyebx", "k eybx", "keyb x")) == []
+
+// Finished and corrected phrases are in one list, each in its cheapest way.
+expect finishes("shoe") == ["shoe[s] 296", "show[s] 578", "she[lf] 656"]
+expect finishes("shoez") == ["shoes 546"]
+expect finishes("lap") == ["lap[top] 296"]
+expect finishes(each("top", "shoes")) == []
+expect finishes("men") == ["men['s] 339"]
+expect finishes("t-s") == ["t-s[hirt] 348"]
+
+// Anything after a word closes it.
+expect finishes(each("keyb ", "keyb,", "keyb 42", "keyb stand", "t-", "keyb\u{ad}", "")) == []
+expect finishes("keyboa") == ["keyboa[rd] 326"]
+expect finishes("keyboa ") == ["keyboard  876"]
+
+// A number or a code isn't open, and a half-typed code is ordinary text.
+expect finishes(each("42keyb", "KAY AX", "rx pr")) == []
+expect finishes("42 keyb") == ["42 keyb[oard] 326"]
+expect finishes("KAYA") == ["kaya[k] 408"]
+expect finishes("KAYAX sh") == ["KAYAX sh[ows] 278", "KAYAX sh[oes] 296", "KAYAX sh[elf] 356"]
+
+// A stem is compared in its plain form, and the rest is placed by the suggestion's bytes.
+expect finishes("« E\u{301}\u{ad}T", counts_file: "été 1") == ["« ét[é] 50"]
+expect finishes("MEN’S", counts_file: "men'sroom 1") == ["men's[room] 50"]
+
+// The stem could be "aa" or "aaa", since the word before has a typo either way.
+expect finishes("wxyzaaa", limit: 1, counts_file: "wxyzv 1\naaab 1") == ["wxyzv aaa[b] 610"]
+
 test "a word that's listed isn't corrected in part" {
   (listed, typed) = each(
     ("wireless 9\nwire 1\nlens 1", "wire\u{ad}less"),

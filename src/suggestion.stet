@@ -12,6 +12,8 @@ pub type Suggestion {
   pub readonly cost: Int,
   pub readonly edits: List<Edit>,
   pub readonly marks: List<Span>,  // where each edit's text is in `phrase`
+  // the end of `phrase` that hasn't been typed, if its last word was finished
+  pub readonly rest: Span?,
 }
 
 // The edits are inside a text of this size, in order and apart.
@@ -130,7 +132,13 @@ pub spec fn has_only_listed(text: Str, known: Vocabulary) -> Bool {
 }
 
 // Returns none if the edits break a rule.
-pub fn Suggestion.of(typed: Phrase, known: Vocabulary, edits: [Edit], cost: Int) -> Suggestion? {
+pub fn Suggestion.of(
+  typed: Phrase,
+  known: Vocabulary,
+  edits: [Edit],
+  cost: Int,
+  rest_size: Size = 0,
+) -> Suggestion? {
   claim (result is not none) == are_allowed(edits, typed, known)
 
   // The edits turn the typed phrase into exactly the suggestion, and each mark is on its edit's
@@ -176,5 +184,11 @@ pub fn Suggestion.of(typed: Phrase, known: Vocabulary, edits: [Edit], cost: Int)
   }
 
   (phrase, marks) = apply(typed.text, edits)
-  Suggestion { phrase, cost, edits, marks }
+  rest = if rest_size > 0 {
+    Span { start: phrase.size - rest_size, end: phrase.size }
+  } else {
+    none
+  }
+
+  Suggestion { phrase, cost, edits, marks, rest }
 }

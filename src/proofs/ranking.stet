@@ -25,7 +25,7 @@ spec fn Fork.has_its_rivals(self, known: Vocabulary) -> Bool {
 spec fn is_sound(choice: Choice, forks: [Fork], lattice: Lattice, known: Vocabulary) -> Bool {
   lattice.allows(choice.piece)
     and forks.get(choice.piece.end) is some(next)
-    and next.costs_at_least(choice.ahead, context_after(lattice, choice.piece), known)
+    and next.costs_at_least(choice.ahead, lattice.context_after(choice.piece), known)
     and (choice.piece.end < lattice.letters.size or choice.ahead == 0)
 }
 
@@ -79,7 +79,7 @@ spec fn with_opening(text: [u8], typed: Phrase) -> [u8] {
 
 // The path is a chain with the right text, and no way of going on from it has a lower total.
 spec fn Path.is_sound(self, forks: [Fork], lattice: Lattice, known: Vocabulary) -> Bool {
-  before = if @pieces.last() is some(last) { context_after(lattice, last) } else { none }
+  before = if @pieces.last() is some(last) { lattice.context_after(last) } else { none }
   is_chain(@pieces, lattice)
     and @text.bytes == wording(@pieces, lattice, known)
     and forks.get(end_of(@pieces)) is some(next)
