@@ -1,19 +1,27 @@
 // Compares the speller with a model that tries every way of cutting up a phrase. The model is
-// written from README.md's "How phrases are ranked", and calls none of the real code.
+// written from README.md's "How phrases are ranked" and "Finishing the last word", and calls none
+// of the real code.
 import random
 import ./codes
 import ./plain { distance }
-import ./speller { Speller }
+import ./speller { Answer, Speller }
+import ./suggestion { Suggestion }
 import ./vocabulary
 
 data Typed { word: Text, gap: Text }
-data World { counts: Map<Text, Int>, pairs: Map<(Text, Text), Int>, typed: List<Typed> }
+
+data World {
+  counts: Map<Text, Int>,
+  pairs: Map<(Text, Text), Int>,
+  typed: List<Typed>,
+  is_typing: Bool = false,
+}
 
 // A letter of the phrase, and the index of its word.
 data Place { letter: Char, owner: Int }
 
 // `words` leaves out case and spacing, which don't make a suggestion a different one.
-data Reading { cost: Int = 0, text: Text = "", words: Text = "", last: Text = "" }
+data Reading { cost: Int = 0, text: Text = "", words: Text = "", last: Text = "", rest: Text = "" }
 
 fn cost_of(part: Int, whole: Int) -> Int {
   (100.0 * (F64(whole) / F64(part)).log10()).round().to_int() else panic("counts are positive")
@@ -41,6 +49,25 @@ fn World.then(self, so_far: Reading, shown: Str, gap: Str, change_cost: Int) -> 
   }
 }
 
+// Returns a reading for each word that the stem could be the beginning of.
+fn World.finishes(
+  self,
+  so_far: Reading,
+  stem: [Place],
+  allowed: Int,
+  spaces: Int,
+) -> List<Reading> {
+  typed = stem.map(place => place.letter)
+  @counts.keys().filter_map(word => {
+    letters = word.char_list()
+    fits = List.filled_by(letters.size, size => (distance(typed, letters[..size]), size))
+    (typos, size) = try fits.min_by(((far, long)) => (far, -long))
+    if typos > allowed { return none }
+    rest = letters[size..].map(letter => "{letter}").join("")
+    Reading { ..@then(so_far, word, "", 50 + 300 * typos + 200 * spaces), rest }
+  })
+}
+
 // Returns every way of reading the letters that are left.
 fn World.readings(self, so_far: Reading, left: [Place], is_mid_word: Bool) -> List<Reading> {
   first = left.first() else return [so_far]
@@ -65,6 +92,11 @@ fn World.readings(self, so_far: Reading, left: [Place], is_mid_word: Bool) -> Li
       all.append(@readings(@then(so_far, @typed[owner].word, gap, 0), left[size..], false))
     }
 
+    if @is_typing and size == left.size and gap.is_empty() and (size > 1 or is_whole) {
+      spaces = owner - first.owner
+      all.append(@finishes(so_far, stretch, Int(size >= 4 and not has_lone_end), spaces))
+    }
+
     for word, _ in @counts {
       typos = distance(stretch.map(place => place.letter), word.char_list())
       if typos > allowed or (is_whole and typos == 0) { continue }
@@ -76,22 +108,27 @@ fn World.readings(self, so_far: Reading, left: [Place], is_mid_word: Bool) -> Li
   all
 }
 
-fn World.suggestions(self, limit: Int) -> List<(Int, Text)> {
+fn World.best_readings(self, limit: Int) -> List<Reading> {
   var places = List<Place>(), as_typed = Reading {}
   for owner, typed in @typed {
     for letter in typed.word.lower_ascii().chars { places.push(Place { letter, owner }) }
     as_typed = @then(as_typed, typed.word, typed.gap, 0)
   }
 
-  all = @readings(Reading {}, places, false).sorted_by(reading => (reading.cost, reading.text[..]))
-  var seen = Set<Text>(), found = List<(Int, Text)>()
+  all = @readings(Reading {}, places, false)
+    .sorted_by(reading => (reading.cost, reading.text[..], reading.rest.size))
+  var seen = Set<Text>(), found = List<Reading>()
   for reading in all {
     is_worth_it = reading.cost < as_typed.cost and reading.cost <= all[0].cost + 400
-    if seen.add(reading.words) and is_worth_it { found.push((reading.cost, reading.text)) }
+    if seen.add(reading.words) and is_worth_it { found.push(reading) }
   }
 
   found.truncate(limit)
   found
+}
+
+fn World.suggestions(self, limit: Int) -> List<(Int, Text)> {
+  @best_readings(limit).map(reading => (reading.cost, copy reading.text))
 }
 
 fn pick(edit rng: random.Rng, choices: [Text]) -> Text { copy choices[rng.below(choices.size)] }
@@ -155,6 +192,88 @@ test "the speller agrees with the model, whatever the order of the file" (seed: 
   expect answer.suggestions.map(found => (found.cost, copy found.phrase))
     == world.suggestions(limit)
   expect speller_for(world.lines().reversed()).suggest(world.phrase(), limit, plenty) == answer
+}
+
+// The phrase stops partway through a word, which may have a typo or a space in it, or be run into
+// the word before. There are more words and pairs, so that a stem often begins more than five.
+fn make_typing_world(seed: u32) -> World {
+  var world = make_world(seed), rng = random.new(~seed)
+  world.is_typing = true
+  counts = [1, 100, 100, 100, 100_000]
+  for _ in 0..rng.below(30) { world.counts[make_word(edit rng, 7)] = counts[rng.below(5)] }
+
+  listed = world.counts.keys()
+  before = pick(edit rng, listed)
+  for _ in 0..rng.below(40) {
+    first = if rng.below(2) == 0 { copy before } else { pick(edit rng, listed) }
+    world.pairs[(first, pick(edit rng, listed))] = counts[rng.below(5)]
+  }
+
+  world.typed.truncate(rng.below(2))
+  if rng.below(2) == 0 {
+    world.typed = [Typed { word: before, gap: pick(edit rng, [" ", " ", ","]) }]
+  }
+
+  var letters = pick(edit rng, listed).char_list().map(letter => "{letter}")
+  letters.truncate(1 + rng.below(letters.size))
+  at = rng.below(letters.size)
+  match rng.below(8) {
+    0 => letters[at] = make_word(edit rng, 2).upper_ascii()
+    1 => letters.swap(at, max(at - 1, 0))
+    2 => letters.insert(at, " ")
+    3 => if world.typed.pop() is some(last) { letters.insert(0, last.word) }
+    else => {}
+  }
+
+  for word in letters.join("").words() { world.typed.push(Typed { word, gap: " " }) }
+  world.typed[world.typed.size - 1].gap = if rng.below(10) == 0 {
+    pick(edit rng, [" ", "~"])
+  } else {
+    ""
+  }
+
+  world
+}
+
+fn World.ask(self, speller: Speller, limit: Size, max_work: Size) -> Answer {
+  speller.suggest(@phrase(), limit, max_work, @is_typing)
+}
+
+fn rest_of(found: Suggestion) -> Text {
+  rest = found.rest else return ""
+  found.phrase[rest.start..rest.end]
+}
+
+test "the speller finishes words as the model does, for any limit" (seed: u32, is_level: Bool) {
+  var world = make_typing_world(seed)
+  if is_level {
+    for word in world.counts.keys() { world.counts[word] = 1 }
+  }
+
+  speller = speller_for(world.lines())
+  expected = world.best_readings(5).map(best => (best.cost, copy best.text, copy best.rest))
+  for limit in 1..=5 {
+    answer = world.ask(speller, limit, plenty)
+    expect answer.is_complete
+    expect answer.suggestions.map(found => (found.cost, copy found.phrase, rest_of(found)))
+      == expected.first_items(limit)
+  }
+
+  expect world.ask(speller_for(world.lines().reversed()), 5, plenty)
+    == world.ask(speller, 5, plenty)
+}
+
+test "the typing worlds often finish a word, and often in more ways than are offered" {
+  results = List.filled_by(200, seed => make_typing_world(u32(seed)).best_readings(6))
+  finished = results.map(found => found.count(reading => reading.rest.size > 0))
+  expect finished.count(count => count > 0) > 60 and finished.count(count => count == 6) > 15
+}
+
+test "typing makes no difference if something follows the last word" (seed: u32) {
+  world = make_world(seed)
+  speller = speller_for(world.lines())
+  expect speller.suggest(world.phrase(), 5, plenty, is_typing: true)
+    == speller.suggest(world.phrase(), 5, plenty)
 }
 
 // The phrase's letters and digits in a row. Those that are in a gap have an owner of -1.
@@ -235,12 +354,12 @@ test "the level worlds often have a tie for a limit to cut" {
 }
 
 test "more work never makes the first suggestion worse" (seed: u32) {
-  world = make_world(seed)
+  world = each(make_world(seed), make_typing_world(seed))
   speller = speller_for(world.lines())
-  needed = speller.suggest(world.phrase(), 3, plenty).work
+  needed = world.ask(speller, 3, plenty).work
   var best = Int.max_value()
   for tenths in 0..=10 {
-    answer = speller.suggest(world.phrase(), 3, needed * tenths / 10)
+    answer = world.ask(speller, 3, needed * tenths / 10)
     expect answer.is_complete == (tenths == 10)
     cost = answer.suggestions.first()?.cost else Int.max_value()
     expect cost <= best
@@ -251,23 +370,23 @@ test "more work never makes the first suggestion worse" (seed: u32) {
 // Until there's a first suggestion, how many were asked for makes no difference to the search. So
 // if a limit of 1 gets one, the same work has found it for any limit.
 test "asking for more suggestions never delays the first one" (seed: u32) {
-  world = make_world(seed)
+  world = each(make_world(seed), make_typing_world(seed))
   speller = speller_for(world.lines())
-  needed = speller.suggest(world.phrase(), 1, plenty).work
+  needed = world.ask(speller, 1, plenty).work
   least = List
     .filled_by(needed, steps => steps)
-    .partition_point(steps => speller.suggest(world.phrase(), 1, steps).suggestions.is_empty())
-  expect speller.suggest(world.phrase(), each(2, 5), least).suggestions.first_items(1)
-    == speller.suggest(world.phrase(), 1, least).suggestions
+    .partition_point(steps => world.ask(speller, 1, steps).suggestions.is_empty())
+  expect world.ask(speller, each(2, 5), least).suggestions.first_items(1)
+    == world.ask(speller, 1, least).suggestions
 }
 
 test "with more work, a suggestion only gives way to a better one" (seed: u32) {
-  world = make_world(seed)
+  world = each(make_world(seed), make_typing_world(seed))
   speller = speller_for(world.lines())
-  needed = speller.suggest(world.phrase(), 5, plenty).work
+  needed = world.ask(speller, 5, plenty).work
   var costs = List<Int>()
   for part in 0..=40 {
-    found = speller.suggest(world.phrase(), 5, needed * part / 40).suggestions
+    found = world.ask(speller, 5, needed * part / 40).suggestions
     for i, before in costs {
       expect (found.get(i) is some(now) and now.cost <= before) or before > found[0].cost + 400
     }
