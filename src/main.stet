@@ -38,9 +38,10 @@ fn load(options: Options) -> Service {
 // The search runs on another thread, so that this one can go on receiving.
 fn Service.answer(self, request: Request) -> Text {
   // The search is for what was asked, and no request can raise the operator's limit.
-  claim before Speller.suggest(_, text, limit, steps) {
+  claim before Speller.suggest(_, text, limit, steps, is_typing) {
     text == request.phrase
       and limit == request.limit
+      and is_typing == request.typing
       and steps == min(request.max_work else @max_work, @max_work)
   }
 
@@ -53,7 +54,7 @@ fn Service.answer(self, request: Request) -> Text {
 
   max_work = min(request.max_work else @max_work, @max_work)
   answer = tasks.limit_waits(max_delay, () => {
-    cores.compute(() => @speller.suggest(request.phrase, request.limit, max_work))
+    cores.compute(() => @speller.suggest(request.phrase, request.limit, max_work, request.typing))
   })
 
   if answer is some(found) { return protocol.write_reply(request.id, found) }

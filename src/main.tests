@@ -52,6 +52,44 @@ test "a reply has the request's id, and ranked phrases with their edits and mark
   })
 }
 
+test "a finished word's suggestion has its rest, and no other has that member" {
+  with_server(() => {
+    expect send(`{"phrase":"red shoe","limit":1,"typing":true}`).starts_with(
+      [
+        `{"suggestions":[{"phrase":"red shoes","cost":252,`,
+        `"edits":[{"start":4,"end":8,"text":"shoes"}],"marks":[{"start":4,"end":9}],`,
+        `"rest":{"start":8,"end":9}}],"complete":true,`,
+      ].join("")
+    )
+
+    corrected = send(`{"phrase":"laptopp","typing":true}`)
+    expect phrases(corrected) == ["laptop"] and not corrected.contains("rest")
+  })
+}
+
+test "a request that isn't typing gets the reply that it got before words were finished" {
+  with_server(() => {
+    typing = each("", `,"typing":false`)
+    expect send("\{\"phrase\":\"red sh\"{typing}}")
+      == `{"suggestions":[],"complete":true,"work":104}`
+    expect send("\{\"phrase\":\"rde shoe\",\"limit\":1{typing}}")
+      == [
+        `{"suggestions":[{"phrase":"red shoes","cost":802,`,
+        `"edits":[{"start":0,"end":3,"text":"red"},{"start":4,"end":8,"text":"shoes"}],`,
+        `"marks":[{"start":0,"end":3},{"start":4,"end":9}]}],"complete":true,"work":309}`,
+      ].join("")
+  })
+}
+
+test "typing has to be true or false" {
+  with_server(() => {
+    expect send("\{\"phrase\":\"red sh\",\"typing\":{each("1", `"yes"`, `"true"`)}}")
+      == `{"error":"bad_request","message":"\"typing\": must be true or false"}`
+    expect send(`{"phrase":"red sh","typing":null}`)
+      == `{"error":"bad_request","message":"\"typing\": is null"}`
+  })
+}
+
 test "the operator's codes and all numbers are kept" {
   with_server(() => {
     expect phrases(send(`{"phrase":"rde shoos shoes2"}`)) == ["red shoos shoes2"]

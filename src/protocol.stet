@@ -19,6 +19,7 @@ pub data Request is Json {
   phrase: Typed,
   limit: Limit = 3,
   max_work: Work? = none,  // It can lower the server's limit, but not raise it.
+  typing: Bool = false,    // whether the last word may be unfinished
 }
 
 pub type Problem = bad_request | busy
@@ -45,7 +46,7 @@ pub fn read(datagram: [u8]) -> Incoming {
   :request(request)
 }
 
-data Offer { phrase: Text, cost: Int, edits: List<Edit>, marks: List<Span> }
+data Offer { phrase: Text, cost: Int, edits: List<Edit>, marks: List<Span>, rest: Span? }
 data Reply is Json { id: Id?, suggestions: List<Offer>, complete: Bool, work: Int }
 
 pub fn write_reply(id: Id?, answer: Answer) -> Text {
@@ -61,10 +62,17 @@ pub fn write_reply(id: Id?, answer: Answer) -> Text {
         and sent.cost == found.cost
         and sent.edits == found.edits
         and sent.marks == found.marks
+        and sent.rest == found.rest
     }
 
   suggestions = answer.suggestions.map(found => {
-    Offer { phrase: found.phrase, cost: found.cost, edits: found.edits, marks: found.marks }
+    Offer {
+      phrase: found.phrase,
+      cost: found.cost,
+      edits: found.edits,
+      marks: found.marks,
+      rest: found.rest,
+    }
   })
 
   json.encode(Reply { id, suggestions, complete: answer.is_complete, work: answer.work })
