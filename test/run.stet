@@ -1,6 +1,6 @@
-// Runs the built server on real sockets, with a large vocabulary and catalog, the longest phrases
-// and a flood. It starts in an empty folder, with the program's path in PROGRAM and a free port in
-// PORT.
+// Runs the built server on real sockets, with a large vocabulary and catalog, the longest phrases,
+// a flood and first keystrokes. It starts in an empty folder, with the program's path in PROGRAM
+// and a free port in PORT.
 import exec
 import io
 import json
@@ -41,8 +41,47 @@ fn write_codes() {
   io.save("codes.txt", file)
 }
 
-fn send(socket: net.Socket, phrase: Str, limit: Int) {
-  request = json.object().put("phrase", phrase).put("limit", limit).finish()
+fn letter(index: Int) -> Char { Char(u8('a' + index % 26)) }
+
+// A fifth of the words begin with "s", and those all tie, by themselves and after "the". The other
+// pairs follow the hundreds of words that are one typo from "with", and each has its own best few.
+// Five words are as long as a finished word may be, and a commoner one wouldn't fit in a reply.
+fn write_typing_vocabulary() {
+  var file = "the 90000000\nx 900000000\ny 900000000\nxy 100\n"
+  for i in 0..5 { file.add("{"ж".repeat(999)}a{letter(i)} 1000\n") }
+  file.add("{"ж".repeat(40_000)} 2000\n")
+
+  var s_words = List<Text>()
+  for i in 0..word_count {
+    first = if i % 5 == 0 { 's' } else { letter(i % 17) }
+    word = "{first}{letter(i / 17_576)}{letter(i / 676)}{letter(i / 26)}{letter(i)}ing"
+    file.add("{word} 100\n")
+    if first == 's' { s_words.push(word) }
+  }
+
+  var near = Set<Text>()
+  for at in 0..=4 {
+    for i in 0..26 {
+      near.add("{"with"[..at]}{letter(i)}{"with"[at..]}")
+      near.add("{"with"[..at]}{letter(i)}{"with"[min(at + 1, 4)..]}")
+    }
+  }
+
+  firsts = near.keys()
+  for word in firsts { file.add("{word} 20000\n") }
+  for word in s_words { file.add("the {word} 2000\n") }
+  for i in 0..2_000_000 - s_words.size {
+    (first, nth) = (i % firsts.size, i / firsts.size)
+    second = s_words[(first * 251 + nth * 7) % s_words.size]
+    file.add("{firsts[first]} {second} {if nth < 5 { 9000 - nth } else { 1 }}\n")
+  }
+
+  io.save("counts.txt", file)
+}
+
+fn send(socket: net.Socket, phrase: Str, limit: Int, is_typing: Bool = false) {
+  request =
+    json.object().put("phrase", phrase).put("limit", limit).put("typing", is_typing).finish()
   if Udp.write(socket, request) is not :sent { panic("the request wasn't sent") }
 }
 
@@ -53,9 +92,9 @@ fn receive(socket: net.Socket, timeout: Duration) -> json.Doc? {
   json.parse(bytes)
 }
 
-fn ask(socket: net.Socket, phrase: Str) -> json.Doc {
+fn ask(socket: net.Socket, phrase: Str, is_typing: Bool = false) -> json.Doc {
   start = Clock.monotonic()
-  send(socket, phrase, 5)
+  send(socket, phrase, 5, is_typing)
   reply = receive(socket, 10s) else panic("no reply came")
   Console.print(
     "{reply.at("work").int()} steps and {reply.json().size} bytes in {Clock.monotonic() - start}"
@@ -128,11 +167,30 @@ fn check_flood(socket: net.Socket) {
   if first_phrase(ask(socket, "keybaord")) != "keyboard" { panic("the server didn't recover") }
 }
 
-fn main() {
+fn check_typing(socket: net.Socket) {
+  for phrase in ["s"[..], "the s", "with s", "with saab"] {
+    reply = ask(socket, phrase, is_typing: true)
+    if not reply.at("complete").bool() or not reply.at("suggestions").item(4).has_value() {
+      panic("the first keystrokes didn't get a complete reply")
+    }
+  }
+
+  if first_phrase(ask(socket, "the s", is_typing: true)) != "the saaaaing" {
+    panic("the tie didn't go to the first word")
+  }
+
+  largest = ask(socket, "xy\u{1}".repeat(84) + "ж", is_typing: true)
+  if largest.at("suggestions").list(found => found.at("rest").has_value()) != [true; 5] {
+    panic("the largest reply isn't whole")
+  }
+
+  _ = ask(socket, "with ".repeat(50) + "saaxai", is_typing: true)
+}
+
+// Runs the server on the files that have been written.
+fn with_server<E>(check: fn(net.Socket) fails E) {
   program = Env.get("PROGRAM") else panic("PROGRAM isn't set")
   port = settings.port("PORT") else panic("PORT isn't set")
-  write_vocabulary()
-  write_codes()
   start = Clock.monotonic()
   command = exec.any_program(program, [
     "--listen",
@@ -149,8 +207,19 @@ fn main() {
   if Clock.monotonic() - start > 30s { panic("the files should load in seconds") }
 
   :ok(socket) = Udp.connect("127.0.0.1", port) else panic("there's no socket")
-  check_phrases(socket)
-  check_codes(socket)
-  check_flood(socket)
+  check(socket)
   if exec.stop(server, :term, 10s) is not :exited(0) { panic("the server didn't stop cleanly") }
+}
+
+fn main() {
+  write_vocabulary()
+  write_codes()
+  with_server(socket => {
+    check_phrases(socket)
+    check_codes(socket)
+    check_flood(socket)
+  })
+
+  write_typing_vocabulary()
+  with_server(check_typing)
 }
