@@ -246,10 +246,9 @@ pub fn Lattice.look_up(edit self, lookup: Lookup, index: Trie, edit work: Budget
     @pieces[start].push(Piece { start, end, word: found.word, cost })
   }
 
-  if not near.longer.is_empty() and @may_finish(start, reach, typos) {
-    work.spend(near.longer.size)
-    @stems.get_or_insert(start, []).push(Stem { typos, ranges: prices.outermost(near.longer) })
-  }
+  if not @may_finish(start, reach, typos) { return }
+  ranges = prices.outermost(index.longer_words(near, edit work))
+  if not ranges.is_empty() { @stems.get_or_insert(start, []).push(Stem { typos, ranges }) }
 }
 
 // Returns where a chain could come to a stem, both with no word before and with each that ends

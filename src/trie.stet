@@ -3,35 +3,31 @@ import ./budget { Budget }
 import ./vocabulary { Vocabulary, WordId, WordRange }
 
 // A node's children lie side by side, in the order of their letters. The root comes first.
-data Node {
-  letter: Char,
-  longer: WordRange,      // the words that go on from here
-  is_word: Bool = false,  // If one ends here, it comes just before those.
-  first_child: Size = 0,
-  child_count: Size = 0,
-}
+data Node { letter: Char, word: WordId? = none, first_child: Size = 0, child_count: Size = 0 }
 
-pub type Trie { nodes: List<Node> }
+// `ranges` has the words at and below each node. They're kept apart because a search spends most of
+// its time waiting for nodes to be fetched, so larger ones would slow it down.
+pub type Trie { nodes: List<Node>, ranges: List<WordRange> }
 
 pub fn Trie.new(known: Vocabulary) -> Trie {
-  root = Node { letter: ' ', longer: WordRange { first: 0, end: known.entries.size } }
-  var nodes: List<Node> = [root], prefix_sizes = Deque<Int>(), parent = 0
+  var nodes: List<Node> = [Node { letter: ' ' }], prefix_sizes = Deque<Int>(), parent = 0
+  var ranges: List<WordRange> = [WordRange { first: 0, end: known.entries.size }]
   prefix_sizes.push_back(0)
   while prefix_sizes.pop_front() is some(prefix_size) {
     first_child = nodes.size
-    family = nodes[parent].longer
+    family = ranges[parent]
     for index in family.first..family.end {
       var rest = known.entries[index].spelling[prefix_size..]
       letter = rest.next_char() else {
-        nodes[parent].is_word = true
-        nodes[parent].longer.first = index + 1
+        nodes[parent].word = WordId(index)
         continue
       }
 
       if nodes.size > first_child and nodes[nodes.size - 1].letter == letter {
-        nodes[nodes.size - 1].longer.end = index + 1
+        ranges[nodes.size - 1].end = index + 1
       } else {
-        nodes.push(Node { letter, longer: WordRange { first: index, end: index + 1 } })
+        nodes.push(Node { letter })
+        ranges.push(WordRange { first: index, end: index + 1 })
         prefix_sizes.push_back(prefix_size + letter.utf8_size())
       }
     }
@@ -41,7 +37,7 @@ pub fn Trie.new(known: Vocabulary) -> Trie {
     parent += 1
   }
 
-  Trie { nodes }
+  Trie { nodes, ranges }
 }
 
 fn Trie.children(self, node: Node) -> [Node] {
@@ -57,9 +53,9 @@ fn Trie.child(self, node: Node, letter: Char) -> Node? {
 // A word that the first `size` letters could have been meant as.
 pub data Match { word: WordId, size: Size }
 
-pub data Found {
-  words: Set<Match> = Set(),
-  longer: List<WordRange> = [],  // the words that all the letters could be the beginning of
+pub type Found {
+  pub readonly words: Set<Match> = Set(),
+  ends: List<Node> = [],  // where the letters ran out and some word goes on
 }
 
 // Goes on from `node`, which the letters before `at` have led to, with `typos` still to spare.
@@ -86,12 +82,9 @@ fn Trie.walk(
   decreases letters.size - at + typos
 
   work.spend(1)
-  if at > 0 and node.is_word {
-    found.words.add(Match { word: WordId(node.longer.first - 1), size: at })
-  }
-
+  if at > 0 and node.word is some(word) { found.words.add(Match { word, size: at }) }
   has_more = at < letters.size
-  if not has_more and node.child_count > 0 { found.longer.push(node.longer) }
+  if not has_more and node.child_count > 0 { found.ends.push(node) }
   if has_more and @child(node, letters[at]) is some(child) {
     @walk(child, letters, at + 1, typos, edit found, edit work)
   }
@@ -121,8 +114,7 @@ fn Trie.walk(
   }
 }
 
-// Returns each word that's at most `typos` typos from some beginning of `letters`, and in ranges
-// that may overlap, each that goes on from a beginning that's as near to all of them. A typo is a
+// Returns each word that's at most `typos` typos from some beginning of `letters`. A typo is a
 // wrong, missing or extra letter, or a swap of two neighbors. Each node that's visited costs a
 // step.
 pub fn Trie.matches(self, letters: [Char], typos: Size, edit work: Budget) -> Found {
@@ -134,4 +126,14 @@ pub fn Trie.matches(self, letters: [Char], typos: Size, edit work: Budget) -> Fo
   var found = Found {}
   @walk(@nodes[0], letters, 0, typos, edit found, edit work)
   found
+}
+
+// Returns the words that go on from a beginning that's within a search's typos of all its letters.
+// One range may be inside another.
+pub fn Trie.longer_words(self, found: Found, edit work: Budget) -> List<WordRange> {
+  work.spend(found.ends.size)
+  found.ends.map(node => {
+    last_child = node.first_child + node.child_count - 1
+    WordRange { first: @ranges[node.first_child].first, end: @ranges[last_child].end }
+  })
 }

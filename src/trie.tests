@@ -50,7 +50,8 @@ test "it finds just the words that have a near beginning and go on from it" (
   known = vocabulary.parse(([first] + others).map(word => "{spell(word)} 1").join("\n"))
   letters = spell(typed).char_list()
   var work = Budget(1_000_000)
-  ranges = Trie(known).matches(letters, typos, edit work).longer
+  trie = Trie(known)
+  ranges = trie.longer_words(trie.matches(letters, typos, edit work), edit work)
   for index, entry in known.entries {
     word = entry.spelling.char_list()
     expect ranges.any(range => range.first <= index < range.end)
