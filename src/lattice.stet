@@ -24,9 +24,6 @@ pub data Piece {
   rest_size: Size = 0,  // the bytes at the end of a finished word that haven't been typed
 }
 
-// The words that the letters from some position to the end can be finished as.
-data Stem { typos: Size, ranges: List<WordRange> }
-
 pub type Lattice {
   pub readonly phrase: Phrase,
   pub readonly letters: List<Char> = [],
@@ -35,7 +32,9 @@ pub type Lattice {
   pub readonly pieces: List<List<Piece>> = [],  // by where they start
   runs_on: List<Bool> = [],                     // for each typed word
   seen: Set<(Size, Size, WordId)> = Set(),
-  stems: Map<Size, List<Stem>> = Map(),          // by where they start
+
+  // The words that each stem can be finished as, by where it starts and how many typos it has.
+  stems: Map<(Size, Size), List<WordRange>> = Map(),
   finished: Set<(Size, Size, WordId?)> = Set(),  // each stem's start and typos, and a word before
 
   // The finished words that are only worth trying after one word, by their start and that word.
@@ -51,6 +50,13 @@ pub type Lattice {
   }
   claim are_sound(@phrase, @owners, @pieces)
   claim keeps_each_word(@owners, @pieces)
+  claim @letters == @phrase.letters(@phrase.words.size)
+  claim every stem, _ in @stems { is_stem(@phrase, @owners, stem.0, stem.1) }
+  claim every way, found in @endings {
+    every piece in found {
+      piece.start == way.0 and piece.end == @owners.size and is_sound(@phrase, @owners, piece)
+    }
+  }
 
 // The owners go from the first of `count` words to the last, and skip none.
 pub spec fn counts_up(owners: [Size], count: Int) -> Bool {
@@ -103,6 +109,39 @@ spec fn keeps_each_word(owners: [Size], pieces: [List<Piece>]) -> Bool {
   }
 }
 
+// The letters from `start` on end an open phrase, have nothing protected among them, and are enough
+// for their typos.
+spec fn is_stem(typed: Phrase, owners: [Size], start: Int, typos: Int) -> Bool {
+  typed.is_open
+    and 0 <= start < owners.size
+    and is_clear_between(typed, owners[start], owners[owners.size - 1])
+    and (typos == 0 or owners.size - start >= 4)
+}
+
+// If the piece has a rest, it ends an open phrase, and its letters begin its word.
+pub spec fn has_true_rest(typed: Phrase, letters: [Char], piece: Piece, known: Vocabulary) -> Bool {
+  piece.rest_size == 0
+    or (typed.is_open
+      and not piece.is_as_typed
+      and piece.start < piece.end == letters.size
+      and piece.word is some(word)
+      and known.entries.get(Int(word)) is some(entry)
+      and stems.is_rest(letters[piece.start..], entry.spelling, piece.rest_size))
+}
+
+pub spec fn Lattice.allows_rest(self, piece: Piece, known: Vocabulary) -> Bool {
+  has_true_rest(@phrase, @letters, piece, known)
+}
+
+pub spec fn Lattice.has_true_rests(self, known: Vocabulary) -> Bool {
+  (every found in @pieces {
+    every piece in found { @allows_rest(piece, known) }
+  })
+    and every _, found in @endings {
+      every piece in found { @allows_rest(piece, known) }
+    }
+}
+
 pub spec fn Lattice.allows(self, piece: Piece) -> Bool { is_sound(@phrase, @owners, piece) }
 
 // An unknown word costs more than any one word that's within its allowance of typos.
@@ -112,7 +151,7 @@ fn unknown_word_cost(known: Vocabulary, letter_count: Int) -> Int {
 
 // Begins with just the phrase as it was typed.
 pub fn Lattice.new(take phrase: Phrase, known: Vocabulary) -> Lattice {
-  claim result.phrase == old phrase
+  claim result.phrase == old phrase and result.has_true_rests(known)
 
   var lattice = Lattice { phrase }
   for index in 0..lattice.phrase.words.size {
@@ -120,6 +159,10 @@ pub fn Lattice.new(take phrase: Phrase, known: Vocabulary) -> Lattice {
     invariant index == lattice.as_typed.size == lattice.runs_on.size
     invariant counts_up(lattice.owners, index)
     invariant are_sound(lattice.phrase, lattice.owners, lattice.pieces)
+    invariant lattice.letters == lattice.phrase.letters(index)
+    invariant every found in lattice.pieces {
+      every piece in found { piece.rest_size == 0 }
+    }
 
     spelling = words.normalize(lattice.phrase.word(index))
     start = lattice.letters.size
@@ -157,6 +200,10 @@ pub fn Lattice.context_after(self, piece: Piece) -> WordId? {
 
 // Returns the pieces that may come at this position after this word, besides those in `pieces`.
 pub fn Lattice.endings_after(self, at: Size, before: WordId?) -> [Piece] {
+  claim every piece in result {
+    piece.start == at and piece.end == @letters.size and @allows(piece)
+  }
+
   word = before else return []
   @endings.get((at, word)) else []
 }
@@ -229,6 +276,9 @@ fn Lattice.reach(self, lookup: Lookup) -> Size {
 
 pub fn Lattice.look_up(edit self, lookup: Lookup, index: Trie, edit work: Budget) {
   claim @phrase == old @phrase
+  claim every known: Vocabulary {
+    if (old self).has_true_rests(known) { @has_true_rests(known) }
+  }
 
   // Each visit to the trie takes a step, and so does weighing each word that was found there.
   claim Trie.walk.calls.size + Lattice.allowed_typos.calls.size
@@ -248,18 +298,20 @@ pub fn Lattice.look_up(edit self, lookup: Lookup, index: Trie, edit work: Budget
 
   if not @may_finish(start, reach, typos) { return }
   ranges = prices.outermost(index.longer_words(near, edit work))
-  if not ranges.is_empty() { @stems.get_or_insert(start, []).push(Stem { typos, ranges }) }
+  if not ranges.is_empty() { @stems[(start, typos)] = ranges }
 }
 
 // Returns where a chain could come to a stem, both with no word before and with each that ends
 // there.
 fn Lattice.ways_into_stems(self, edit work: Budget) -> Set<(Size, WordId?)> {
+  claim work.spent >= old work.spent
+
   var ways = Set<(Size, WordId?)>()
   ways.add((0, none))
   for pieces in @pieces {
     work.spend(pieces.size)
     for piece in pieces {
-      if not @stems.has(piece.end) { continue }
+      if not @stems.has((piece.end, 0)) and not @stems.has((piece.end, 1)) { continue }
       ways.add((piece.end, none))
       ways.add((piece.end, @context_after(piece)))
     }
@@ -268,26 +320,61 @@ fn Lattice.ways_into_stems(self, edit work: Budget) -> Set<(Size, WordId?)> {
   ways
 }
 
+// What finishing has done so far: the searches of the prices, and a step for each word's rest.
+pub spec fn finishing_steps_owed() -> Int { prices.steps_owed() + stems.rest_size.calls.size }
+
+// Reads the letters from `start` on as the beginning of `word`.
+fn Lattice.add_finish(
+  edit self,
+  start: Size,
+  typos: Size,
+  before: WordId?,
+  word: WordId,
+  known: Vocabulary,
+) {
+  proved require is_stem(@phrase, @owners, start, typos) and @has_true_rests(known)
+  claim @phrase == old @phrase and @owners == old @owners and @has_true_rests(known)
+  claim identical(@stems, old @stems)
+  claim stems.rest_size.calls.size <= 1
+
+  end = @letters.size
+  rest_size = stems.rest_size(@letters[start..], known.entry(word).spelling, typos > 0)
+    else panic("the trie found a beginning that fits")
+  cost = @change_cost(start, end, typos) + finishing_cost
+  piece = Piece { start, end, word, cost, rest_size }
+  prove @allows(piece) and @allows_rest(piece, known)
+  if before is some(first) {
+    @endings.get_or_insert((start, first), []).push(piece)
+  } else {
+    @pieces[start].push(piece)
+  }
+}
+
 // Finishes the stems that have been found so far. A stem can begin thousands of words, so it gets
 // just the `count` cheapest by themselves, and the `count` cheapest pairs for each word before it.
 // A phrase that ended in any other word would have `count` phrases ahead of it.
 pub fn Lattice.finish(edit self, known: Vocabulary, costs: Prices, count: Size, edit work: Budget) {
+  proved require @has_true_rests(known)
+  claim @phrase == old @phrase and @has_true_rests(known)
+  claim finishing_steps_owed() <= work.spent_since(old work) + Int(fails)
+
+  // It takes no steps and changes nothing unless a word is open.
+  claim if not @phrase.is_open { work == old work and identical(self, old self) }
+
   if @stems.is_empty() { return }
-  end = @letters.size
   for (start, before) in @ways_into_stems(edit work) {
-    for stem in @stems.get(start) else continue {
-      if not @finished.add((start, stem.typos, before)) { continue }
-      cost = @change_cost(start, end, stem.typos) + finishing_cost
-      for word in costs.cheapest(before, stem.ranges, count, edit work) {
-        work.spend(end - start)
-        rest_size = stems.rest_size(@letters[start..], known.entry(word).spelling, stem.typos > 0)
-          else panic("the trie found a beginning that fits")
-        piece = Piece { start, end, word, cost, rest_size }
-        if before is some(first) {
-          @endings.get_or_insert((start, first), []).push(piece)
-        } else {
-          @pieces[start].push(piece)
-        }
+    invariant finishing_steps_owed() <= work.spent_since(old work)
+
+    for typos in 0..2 {
+      invariant finishing_steps_owed() <= work.spent_since(old work)
+
+      ranges = @stems.get((start, typos)) else continue
+      if not @finished.add((start, typos, before)) { continue }
+      for word in costs.cheapest(before, ranges, count, edit work) {
+        invariant finishing_steps_owed() <= work.spent_since(old work)
+
+        work.spend(@letters.size - start)
+        @add_finish(start, typos, before, word, known)
       }
     }
   }

@@ -11,6 +11,7 @@ pub type Phrase {
   claim words.are_in_order(@text, @words)
   claim every span in @protected { words.is_visible(@text, span) }
   claim every word in @words { is_clear(@protected, word.start, word.end) }
+  claim if @is_open { @words.last() is some(last) and last.end == @text.size }
 
 // No protected byte is between these positions.
 pub spec fn is_clear(protected: [Span], start: Int, end: Int) -> Bool {
@@ -19,6 +20,7 @@ pub spec fn is_clear(protected: [Span], start: Int, end: Int) -> Bool {
 
 pub fn Phrase.new(text: Str, protected_codes: Codes, is_typing: Bool = false) -> Phrase {
   claim result.text == text
+  claim result.is_open == (is_typing and result.words.last()?.end == text.size)
   claim every span: Span {
     if words.is_number(text.bytes, span) or protected_codes.find(text).has(span) {
       words.cover(result.protected, span)
@@ -32,6 +34,12 @@ pub fn Phrase.new(text: Str, protected_codes: Codes, is_typing: Bool = false) ->
 }
 
 pub fn Phrase.word(self, index: Int) -> Str { @text[@words[index].start..@words[index].end] }
+
+// The letters of the first `count` words in one row, in their plain form.
+pub spec fn Phrase.letters(self, count: Int) -> [Char] {
+  if not (0 < count <= @words.size) { return [] }
+  @letters(count - 1) + words.normalize(@word(count - 1)).chars.remaining()
+}
 
 // Where a word begins. One past the last begins at the end of the text.
 pub spec fn Phrase.start_of(self, index: Int) -> Int { @words.get(index)?.start else @text.size }

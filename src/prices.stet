@@ -29,6 +29,10 @@ fn Tree.new(take prices: List<Price>) -> Tree {
   Tree { nodes }
 }
 
+// What the searches have done so far: finding an end of a range is a step, and so is queuing a
+// node.
+pub spec fn steps_owed() -> Int { Tree.leaf_for.calls.size + Tree.enter.calls.size }
+
 // Returns the node of the first price whose word isn't before this one.
 fn Tree.leaf_for(self, word: Int, edit work: Budget) -> Int {
   work.spend(1)
@@ -47,8 +51,12 @@ fn Tree.enter(self, node: Int, edit queue: Heap<Entrant>, edit work: Budget) {
 
 // Enters the few nodes that have just this range's prices below them.
 fn Tree.enter_range(self, range: WordRange, edit queue: Heap<Entrant>, edit work: Budget) {
+  claim steps_owed() <= work.spent_since(old work) + Int(fails)
+
   var low = @leaf_for(range.first, edit work), high = @leaf_for(range.end, edit work)
   while low < high {
+    invariant steps_owed() <= work.spent_since(old work)
+
     if low % 2 == 1 { @enter(low, edit queue, edit work) }
     if high % 2 == 1 { @enter(high - 1, edit queue, edit work) }
     (low, high) = ((low + 1) / 2, high / 2)
@@ -56,16 +64,26 @@ fn Tree.enter_range(self, range: WordRange, edit queue: Heap<Entrant>, edit work
 }
 
 fn Tree.cheapest(self, ranges: [WordRange], count: Size, edit work: Budget) -> List<WordId> {
+  claim steps_owed() <= work.spent_since(old work) + Int(fails)
+
   var found = List<WordId>(), queue = Heap<Entrant>()
   if @nodes.is_empty() { return found }
-  for range in ranges { @enter_range(range, edit queue, edit work) }
+  for range in ranges {
+    invariant steps_owed() <= work.spent_since(old work)
+
+    @enter_range(range, edit queue, edit work)
+  }
 
   while found.size < count and queue.pop(is_ahead) is some(best) {
+    invariant steps_owed() <= work.spent_since(old work)
+
     found.push(best.price.word)
 
     // The next cheapest here is one of those that the winner beat on its way up.
     var node = best.node
     while node < @nodes.size / 2 {
+      invariant steps_owed() <= work.spent_since(old work)
+
       node = 2 * node + Int(@nodes[2 * node].word != best.price.word)
       @enter(node ^ 1, edit queue, edit work)
     }
@@ -109,6 +127,8 @@ pub fn Prices.cheapest(
   count: Size,
   edit work: Budget,
 ) -> List<WordId> {
+  claim steps_owed() <= work.spent_since(old work) + Int(fails)
+
   word = before else return @alone.cheapest(ranges, count, edit work)
   @after[Int(word)].cheapest(ranges, count, edit work)
 }

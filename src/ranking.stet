@@ -76,7 +76,30 @@ fn Fork.cost_after(self, before: WordId?, known: Vocabulary, edit work: Budget) 
   best
 }
 
+// Returns `cost`, or that of the cheapest ending if it's less.
+fn least_cost(
+  cost: Int,
+  endings: [Piece],
+  before: WordId?,
+  known: Vocabulary,
+  edit work: Budget,
+) -> Int {
+  claim piece_cost.calls.size <= work.spent_since(old work)
+  claim if succeeds {
+    result <= cost
+      and (result == cost or not endings.is_empty())
+      and every ending in endings { result <= price(known, before, ending) }
+  }
+
+  work.spend(endings.size)
+  var least = cost
+  for ending in endings { least = min(least, piece_cost(known, before, ending)) }
+
+  least
+}
+
 fn find_forks(lattice: Lattice, known: Vocabulary, edit work: Budget) -> List<Fork> {
+  proved require lattice.has_true_rests(known)
   claim piece_cost.calls.size + (if succeeds { lattice.letters.size } else { 0 })
     <= work.spent_since(old work)
   claim if succeeds {
@@ -108,12 +131,8 @@ fn find_forks(lattice: Lattice, known: Vocabulary, edit work: Budget) -> List<Fo
       }
 
       before = lattice.context_after(piece)
-      var ahead = forks[piece.end].cost_after(before, known, edit work) else continue
-      for ending in lattice.endings_after(piece.end, before) {
-        work.spend(1)
-        ahead = min(ahead, piece_cost(known, before, ending))
-      }
-
+      usual = forks[piece.end].cost_after(before, known, edit work) else continue
+      ahead = least_cost(usual, lattice.endings_after(piece.end, before), before, known, edit work)
       choices.push(Choice { piece, ahead })
     }
 
@@ -123,26 +142,22 @@ fn find_forks(lattice: Lattice, known: Vocabulary, edit work: Budget) -> List<Fo
   forks
 }
 
-// Returns every way of going on from a position, after this word.
-fn choices_at(at: Size, before: WordId?, forks: [Fork], lattice: Lattice) -> List<Choice> {
-  forks[at].choices + lattice.endings_after(at, before).map(piece => Choice { piece, ahead: 0 })
-}
-
 // A chain of pieces from the start of the phrase.
 data Path {
   pieces: List<Piece> = [],
   cost: Int = 0,
-  total: Int,           // with the cheapest way of finishing
-  text: Text = "",      // as the suggestion would have it, from its first word
-  rest_size: Size = 0,  // that of its last piece
+  total: Int,       // with the cheapest way of finishing
+  text: Text = "",  // as the suggestion would have it, from its first word
 }
+
+fn Path.rest_size(self) -> Size { @pieces.last()?.rest_size else 0 }
 
 // Ties go to the text that comes first, byte by byte, and then to the shorter rest. Going on from a
 // path can't lower its total or move its text earlier, so the whole paths leave the queue in this
 // order too.
 fn is_before(a: Path, b: Path) -> Bool {
   if a.total != b.total { return a.total < b.total }
-  a.text < b.text or (a.rest_size < b.rest_size and a.text == b.text)
+  a.text < b.text or (a.rest_size() < b.rest_size() and a.text == b.text)
 }
 
 fn spelling(known: Vocabulary, piece: Piece) -> Str {
@@ -150,6 +165,28 @@ fn spelling(known: Vocabulary, piece: Piece) -> Str {
 
   known.entry(piece.word else panic("an unknown word is only kept as typed")).spelling
 }
+
+// Returns every way of going on from the path, whose last word is `before`.
+fn Path.choices(self, before: WordId?, forks: [Fork], lattice: Lattice) -> List<Choice> {
+  claim every known: Vocabulary {
+    if lattice.has_true_rests(known)
+        and are_sound(forks, lattice, known)
+        and @is_sound(forks, lattice, known)
+        and before == @context(lattice) {
+      every choice in result {
+        choice.piece.start == end_of(@pieces)
+          and is_sound(choice, forks, lattice, known)
+          and @total <= @cost + price(known, before, choice.piece) + choice.ahead
+      }
+    }
+  }
+
+  at = @pieces.last()?.end else 0
+  forks[at].choices + lattice.endings_after(at, before).map(piece => Choice { piece, ahead: 0 })
+}
+
+// Returns the word that the next piece can form a pair with.
+fn Path.context(self, lattice: Lattice) -> WordId? { lattice.context_after(try @pieces.last()) }
 
 fn Path.extended(self, choice: Choice, cost: Int, lattice: Lattice, known: Vocabulary) -> Path {
   proved require lattice.allows(choice.piece)
@@ -161,13 +198,7 @@ fn Path.extended(self, choice: Choice, cost: Int, lattice: Lattice, known: Vocab
   owner = lattice.owners[piece.end - 1]
   word = if piece.is_as_typed { lattice.phrase.word(owner) } else { spelling(known, piece) }
   gap: Str = if lattice.is_boundary(piece.end) { lattice.phrase.gap_after(owner) } else { " " }
-  Path {
-    pieces: @pieces + [piece],
-    cost,
-    total: cost + choice.ahead,
-    text: "{@text}{word}{gap}",
-    rest_size: piece.rest_size,
-  }
+  Path { pieces: @pieces + [piece], cost, total: cost + choice.ahead, text: "{@text}{word}{gap}" }
 }
 
 // Paths that cut the letters differently can still come to the same words.
@@ -183,6 +214,8 @@ fn Path.edits(self, lattice: Lattice, known: Vocabulary) -> List<Edit> {
   claim suggestion.edited(lattice.phrase.text.bytes, result)
     == with_opening(wording(@pieces, lattice, known), lattice.phrase)
 
+  claim if @pieces.last() is some(last) { is_last_edit(result, last, lattice, known) }
+
   spec typed = lattice.phrase.text.bytes
   var edits = List<Edit>()
   for i, piece in @pieces {
@@ -192,6 +225,8 @@ fn Path.edits(self, lattice: Lattice, known: Vocabulary) -> List<Edit> {
     invariant every change in edits {
       at > 0 and change.end <= lattice.phrase.words[lattice.owners[at - 1]].end
     }
+
+    invariant if i > 0 { is_last_edit(edits, @pieces[i - 1], lattice, known) }
 
     // A word that has been split has an edit already, which the next piece adds to.
     invariant lattice.is_boundary(at)
@@ -220,6 +255,15 @@ fn Path.edits(self, lattice: Lattice, known: Vocabulary) -> List<Edit> {
   edits
 }
 
+fn Path.candidate(self, lattice: Lattice, known: Vocabulary) -> Candidate {
+  proved require is_chain(@pieces, lattice) and end_of(@pieces) == lattice.letters.size
+  proved require @text.bytes == wording(@pieces, lattice, known)
+  proved require if @pieces.last() is some(last) { lattice.allows_rest(last, known) }
+  claim result.cost == @cost and result.text == @text and result.is_allowed(lattice.phrase, known)
+
+  Candidate { cost: @cost, edits: @edits(lattice, known), text: @text, rest_size: @rest_size() }
+}
+
 fn cost_as_typed(lattice: Lattice, known: Vocabulary) -> Int {
   claim piece_cost.calls.size <= lattice.letters.size
 
@@ -233,11 +277,14 @@ fn cost_as_typed(lattice: Lattice, known: Vocabulary) -> Int {
   cost
 }
 
+spec fn Candidate.is_allowed(self, typed: Phrase, known: Vocabulary) -> Bool {
+  suggestion.are_allowed(@edits, typed, known)
+    and @phrase(typed) == with_opening(@text.bytes, typed)
+    and (@rest_size == 0 or suggestion.are_finishing(@edits, typed, known, @rest_size))
+}
+
 pub spec fn are_allowed(candidates: [Candidate], typed: Phrase, known: Vocabulary) -> Bool {
-  every candidate in candidates {
-    suggestion.are_allowed(candidate.edits, typed, known)
-      and candidate.phrase(typed) == with_opening(candidate.text.bytes, typed)
-  }
+  every candidate in candidates { candidate.is_allowed(typed, known) }
 }
 
 // The order of suggestions: by cost, and then by phrase, byte by byte.
@@ -282,7 +329,7 @@ pub fn rank(
   edit candidates: List<Candidate>,
   edit work: Budget,
 ) {
-  proved require candidates.is_empty()
+  proved require candidates.is_empty() and lattice.has_true_rests(known)
   claim candidates.size <= limit and are_allowed(candidates, lattice.phrase, known)
   claim are_in_order(candidates) and are_distinct(candidates)
 
@@ -313,18 +360,11 @@ pub fn rank(
     prove path.is_sound(forks, lattice, known) and path.follows(candidates)
     prove every waiting in queue.items() { not is_before(waiting, path) }
     at = path.pieces.last()?.end else 0
-    before = if path.pieces.last() is some(last) { lattice.context_after(last) } else { none }
-    choices = choices_at(at, before, forks, lattice)
+    before = path.context(lattice)
+    choices = path.choices(before, forks, lattice)
     work.spend(path_steps + path.pieces.size + choices.size)
     if not visited.add((at, path.gist())) { continue }
-    if at == lattice.letters.size {
-      candidates.push(Candidate {
-        cost: path.cost,
-        edits: path.edits(lattice, known),
-        text: path.text,
-        rest_size: path.rest_size,
-      })
-    }
+    if at == lattice.letters.size { candidates.push(path.candidate(lattice, known)) }
 
     prove path.follows(candidates)
     prove every waiting in queue.items() { waiting.follows(candidates) } by {

@@ -34,7 +34,9 @@ pub data Answer {
 }
 
 // What the search has done so far, counted from its calls and not from what it says it has spent.
-spec fn steps_owed() -> Int { Trie.walk.calls.size + ranking.steps_owed() }
+spec fn steps_owed() -> Int {
+  Trie.walk.calls.size + lattice.finishing_steps_owed() + ranking.steps_owed()
+}
 
 // Keeps the best candidates so far in `best`. The work limit only decides where this stops, and not
 // what it does before that, so more work never makes a candidate worse.
@@ -49,6 +51,7 @@ fn Speller.search(self, typed: Phrase, limit: Size, edit best: List<Candidate>, 
   lookups = lattice.plan()
   for at, lookup in lookups {
     invariant lattice.phrase == typed and steps_owed() <= work.spent_since(old work)
+    invariant lattice.has_true_rests(@known)
 
     lattice.look_up(lookup, @index, edit work)
     if work.spent >= rank_at or at == lookups.size - 1 {
@@ -76,7 +79,7 @@ pub fn Speller.suggest(
   is_typing: Bool = false,
 ) -> Answer uses nothing {
   // The work is within the limit, and covers every visit, price and path, but for the one visit to
-  // the trie that may have been turned away.
+  // the trie or the prices that may have been turned away.
   claim result.work <= max_work
   claim steps_owed() <= result.work + Int(not result.is_complete)
 
@@ -121,6 +124,21 @@ pub fn Speller.suggest(
       if words.is_number(text.bytes, span) or @protected.find(text).has(span) {
         suggestion.survives(span, text.bytes, found.edits, found.phrase.bytes)
       }
+    }
+  }
+
+  // Only a word that's still being typed is finished. The rest isn't empty, it's the very end of
+  // the suggestion, and what comes before it in that word is what was typed last.
+  claim every found in result.suggestions {
+    if found.rest is some(rest) {
+      is_typing
+        and rest.start < rest.end == found.phrase.size
+        and suggestion.are_finishing(
+          found.edits,
+          Phrase(text, @protected, is_typing),
+          @known,
+          rest.end - rest.start,
+        )
     }
   }
 

@@ -1,6 +1,7 @@
 // A suggestion, and the rules that every one has to meet. The search only proposes edits, and this
 // module is the one way to turn them into something that can be sent.
 import ./phrase { Phrase }
+import ./stems
 import ./vocabulary { Vocabulary }
 import ./words { Span }
 
@@ -131,6 +132,24 @@ pub spec fn has_only_listed(text: Str, known: Vocabulary) -> Bool {
   text.split(' ').all(word => known.ids.has(word))
 }
 
+pub spec fn has_last_word(text: [u8], word: [u8]) -> Bool {
+  text == word or text.ends_with(" ".bytes + word)
+}
+
+// The phrase is open, and the last edit reaches its end. That edit's last word begins with the last
+// letters that were typed, but for a typo, and goes on for `rest_size` bytes.
+pub spec fn are_finishing(edits: [Edit], typed: Phrase, known: Vocabulary, rest_size: Int) -> Bool {
+  letters = typed.letters(typed.words.size)
+  typed.is_open
+    and edits.last() is some(last)
+    and last.end == typed.text.size
+    and any entry in known.entries {
+      has_last_word(last.text.bytes, entry.spelling.bytes) and any start in 0..letters.size {
+        stems.is_rest(letters[start..], entry.spelling, rest_size)
+      }
+    }
+}
+
 // Returns none if the edits break a rule.
 pub fn Suggestion.of(
   typed: Phrase,
@@ -149,6 +168,14 @@ pub fn Suggestion.of(
       and fit(edits, typed.text.size)
       and made.phrase.bytes == edited(typed.text.bytes, edits)
       and are_marked(made.phrase.bytes, edits, made.marks)
+  }
+
+  claim if result is some(made) {
+    if made.rest is some(rest) {
+      rest.start < rest.end == made.phrase.size and rest.end - rest.start == rest_size
+    } else {
+      rest_size == 0
+    }
   }
 
   // Every word that's brought in is in the vocabulary.

@@ -21,11 +21,30 @@ spec fn Fork.has_its_rivals(self, known: Vocabulary) -> Bool {
   }
 }
 
+// Nor does any of the endings that are kept for this word.
+spec fn endings_cost_at_least(
+  cost: Int,
+  at: Size,
+  before: WordId?,
+  lattice: Lattice,
+  known: Vocabulary,
+) -> Bool {
+  every ending in lattice.endings_after(at, before) { cost <= price(known, before, ending) }
+}
+
 // The choice's `ahead` is no more than any way of going on from it, and is 0 at the end.
 spec fn is_sound(choice: Choice, forks: [Fork], lattice: Lattice, known: Vocabulary) -> Bool {
   lattice.allows(choice.piece)
+    and lattice.allows_rest(choice.piece, known)
     and forks.get(choice.piece.end) is some(next)
     and next.costs_at_least(choice.ahead, lattice.context_after(choice.piece), known)
+    and endings_cost_at_least(
+      choice.ahead,
+      choice.piece.end,
+      lattice.context_after(choice.piece),
+      lattice,
+      known,
+    )
     and (choice.piece.end < lattice.letters.size or choice.ahead == 0)
 }
 
@@ -68,6 +87,17 @@ spec fn written(piece: Piece, lattice: Lattice, known: Vocabulary) -> [u8] {
     }
 }
 
+// Unless the piece is as typed, the last edit ends with its word, where its typed word ends.
+spec fn is_last_edit(edits: [Edit], piece: Piece, lattice: Lattice, known: Vocabulary) -> Bool {
+  piece.is_as_typed
+    or (lattice.allows(piece)
+      and edits.last() is some(last)
+      and last.end == lattice.phrase.words[lattice.owners[piece.end - 1]].end
+      and piece.word is some(id)
+      and known.entries.get(Int(id)) is some(entry)
+      and suggestion.has_last_word(last.text.bytes, entry.spelling.bytes))
+}
+
 spec fn wording(pieces: [Piece], lattice: Lattice, known: Vocabulary) -> [u8] {
   pieces.flat_map(piece => written(piece, lattice, known))
 }
@@ -79,11 +109,13 @@ spec fn with_opening(text: [u8], typed: Phrase) -> [u8] {
 
 // The path is a chain with the right text, and no way of going on from it has a lower total.
 spec fn Path.is_sound(self, forks: [Fork], lattice: Lattice, known: Vocabulary) -> Bool {
-  before = if @pieces.last() is some(last) { lattice.context_after(last) } else { none }
+  before = @context(lattice)
   is_chain(@pieces, lattice)
+    and (if @pieces.last() is some(last) { lattice.allows_rest(last, known) })
     and @text.bytes == wording(@pieces, lattice, known)
     and forks.get(end_of(@pieces)) is some(next)
     and next.costs_at_least(@total - @cost, before, known)
+    and endings_cost_at_least(@total - @cost, end_of(@pieces), before, lattice, known)
     and (end_of(@pieces) < lattice.letters.size or @total == @cost)
 }
 
