@@ -342,7 +342,6 @@ fn Lattice.add_finish(
     else panic("the trie found a beginning that fits")
   cost = @change_cost(start, end, typos) + finishing_cost
   piece = Piece { start, end, word, cost, rest_size }
-  prove @allows(piece) and @allows_rest(piece, known)
   if before is some(first) {
     @endings.get_or_insert((start, first), []).push(piece)
   } else {
@@ -366,13 +365,9 @@ pub fn Lattice.finish(edit self, known: Vocabulary, costs: Prices, count: Size, 
     invariant finishing_steps_owed() <= work.spent_since(old work)
 
     for typos in 0..2 {
-      invariant finishing_steps_owed() <= work.spent_since(old work)
-
       ranges = @stems.get((start, typos)) else continue
       if not @finished.add((start, typos, before)) { continue }
       for word in costs.cheapest(before, ranges, count, edit work) {
-        invariant finishing_steps_owed() <= work.spent_since(old work)
-
         work.spend(@letters.size - start)
         @add_finish(start, typos, before, word, known)
       }

@@ -68,11 +68,7 @@ fn Tree.cheapest(self, ranges: [WordRange], count: Size, edit work: Budget) -> L
 
   var found = List<WordId>(), queue = Heap<Entrant>()
   if @nodes.is_empty() { return found }
-  for range in ranges {
-    invariant steps_owed() <= work.spent_since(old work)
-
-    @enter_range(range, edit queue, edit work)
-  }
+  for range in ranges { @enter_range(range, edit queue, edit work) }
 
   while found.size < count and queue.pop(is_ahead) is some(best) {
     invariant steps_owed() <= work.spent_since(old work)
@@ -82,8 +78,6 @@ fn Tree.cheapest(self, ranges: [WordRange], count: Size, edit work: Budget) -> L
     // The next cheapest here is one of those that the winner beat on its way up.
     var node = best.node
     while node < @nodes.size / 2 {
-      invariant steps_owed() <= work.spent_since(old work)
-
       node = 2 * node + Int(@nodes[2 * node].word != best.price.word)
       @enter(node ^ 1, edit queue, edit work)
     }

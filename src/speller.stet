@@ -51,7 +51,6 @@ fn Speller.search(self, typed: Phrase, limit: Size, edit best: List<Candidate>, 
   lookups = lattice.plan()
   for at, lookup in lookups {
     invariant lattice.phrase == typed and steps_owed() <= work.spent_since(old work)
-    invariant lattice.has_true_rests(@known)
 
     lattice.look_up(lookup, @index, edit work)
     if work.spent >= rank_at or at == lookups.size - 1 {

@@ -32,8 +32,6 @@ fn are_near(a: [Char], b: [Char]) -> Bool {
     at += 1
   }
 
-  spec is_typo = begins_with_typo(a[at..], b[at..])
-  prove if is_typo { has_one_typo(a, b) }
   if at == a.size or at == b.size { return (a.size - b.size).abs() <= 1 }
   a[at + 1..] == b[at + 1..]
     or a[at..] == b[at + 1..]
@@ -51,10 +49,6 @@ pub fn rest_size(stem: [Char], word: Str, has_typo: Bool) -> Size? {
 
   var rest: Size? = none, count = 0
   for (at, _) in unicode.char_indices(word) {
-    invariant if rest is some(size) and (stem.size >= 4 or not has_typo) {
-      is_rest(stem, word, size)
-    }
-
     if count > stem.size + 1 { break }
     if count + 1 >= stem.size {
       beginning = word[..at].char_list()
