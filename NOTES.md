@@ -33,6 +33,6 @@
 - A line of the codes file stops the server from starting if it has more than 256 parts, which no phrase could hold as it's listed, or has a line break other than LF or CR LF inside it. A shorter line is one code, even if it has commas or tabs.
 - A count is from 1 to 10^18, and a work limit from 0 to 100,000,000.
 - The files are read once, at the start.
-- A request with an unknown member is refused.
+- A request with an unknown member is refused. The message may name a member that it's near, which can be `typing` even though the request doesn't have that.
 - A request is refused as `busy` if its search hasn't finished within a second, or if too many are waiting. So a very large `--max-work` needs a machine that can do it in a second.
 - Requests that are under way when the server is told to stop may get no reply.
