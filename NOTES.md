@@ -1,7 +1,8 @@
 # Notes
 
 ## Open questions about the spec
-- Should a vocabulary word of any length be finished? The file has no limit on a word, and a reply has to fit in one datagram, so one huge word would cost every request that it finishes its whole reply. For now, a word of more than 2,000 bytes is never offered as a finish.
+- Should `straße` in capitals be `STRASSE`, and Turkish `kapı` be `KAPI`? Those are Unicode's default capitals, but they read back as `strasse` and `kapi`, which are other words, so they'd break rule 1, and `STRASSE` would be offered to someone who had typed just that. For now rule 1 wins, and such a letter stays small: `STRAßE` and `KAPı`.
+- Should a capital `Σ` match both `σ` and `ς`? Costs were to stay as they are, so for now rule 13 compares a phrase with its default lower case. `ΠΡΟΣ` costs what `προς` does, which as the beginning of `προσωπο` is a typo more than `προσ`.
 
 ## Rules that must always hold
 1. Every word that a suggestion brings in is in the vocabulary.
@@ -12,17 +13,22 @@
 6. The same request gets the same suggestions in the same order, and ties always break the same way.
 7. No phrase takes more than the work limit. If the limit cuts a search short, I get the best found so far, and I'm told so.
 8. No datagram stops the server, or gets two servers answering each other forever.
-9. Only the word that I'm still typing is ever finished. `rest` is never empty and is the very end of the suggestion. What comes before it in that word is what I typed last, but for spaces, at most one typo, and the plain form that corrected words take.
+9. Only the word that I'm still typing is ever finished. `rest` is never empty and is the very end of the suggestion. What comes before it in that word is what I typed last, but for spaces, at most one typo, and the plain form and the capitals that corrected words take.
 10. A request without `typing`, or with it false, gets the same reply as if the server couldn't finish words.
 11. With 300,000 words and two million pairs, a single letter, alone or after one common word, gets a complete reply under the default limit, even if a fifth of the words begin with it. Such a file loads in seconds.
+12. A phrase with no capital in it gets the same reply as if the server didn't keep capitals.
+13. The capitals that I type never change what a suggestion costs, and a word that isn't corrected stays just as I typed it.
 
 ## Other rules
 - A number is anything between spaces that has a digit of any script, a fraction or a similar sign in it, so all of `3.5mm`, `xj-900` and `½in` is left alone. A number that's written in letters is an ordinary word, so `viii` may become `vii`, and `三百元` may become `五百元`. An operator who needs one kept can list it as a code.
 - The best so far means the best phrases that have been ranked. Ranking is done at intervals that grow with `limit`, so a cut-short request for five phrases can get a worse first one than a request for one.
 - The phrase as typed is not a suggestion, so a good phrase gets an empty list.
 - Anyone who can reach the port may ask, so it has to stay on a private network.
-- Words use Unicode's default lower case. So `STRASSE` is offered `straße`, Turkish `ISPARTA` is offered `ısparta`, and a listed `İstanbul` comes back with an extra dot.
-- Words are compared in lower case, and without regard to how an accent is encoded, to which apostrophe (`'` `’` `‘` `ʼ`) or hyphen is used, or to hidden characters such as a soft hyphen. A corrected word comes back in that plain form, and the rest of the phrase stays as it was typed.
+- Words use Unicode's default lower case. So `STRASSE` is offered `STRAßE`, Turkish `ISPARTA` is offered `ıSPARTA`, and a listed `İstanbul` comes back with its dot as a separate character.
+- A new word follows the capitals of the typed word that it begins in, and ties go by the bytes that are sent. A letter stays small if its capital would read back as something else, as with `ß`, `ı`, `µ` and `ﬁ`. A word stays in lower case if a `Σ` in it would read back as the other sigma, as with a listed `οδοσ`.
+- A title-case letter such as `ǅ` counts as a capital, and is the one that begins a word. A letter that has no case is neither a capital nor a small letter.
+- A word is never offered as a finish if it has more than 2,000 bytes, either in lower case or with the capitals that it would be sent in.
+- Words are compared in lower case, and without regard to how an accent is encoded, to which apostrophe (`'` `’` `‘` `ʼ`) or hyphen is used, or to hidden characters such as a soft hyphen. A corrected word comes back in that plain form, but for its capitals, and the rest of the phrase stays as it was typed.
 - An edit replaces whole typed words, so a mark covers whole words too. A layout character, such as a soft hyphen, doesn't end a word, but a zero-width space does.
 - Anything at all after the last word closes it, even a character that can't be seen. A `typing` of null is a bad request.
 - A stem's letters are those of its plain form, so an apostrophe, a hyphen or an accent that can't be joined to its letter counts as one. A capital `Σ` at the end of a word is a final `ς`, so `ΚΟΣ` doesn't begin `κοσμος`, though `κοσ` does.
