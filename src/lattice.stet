@@ -3,6 +3,7 @@
 // other is a candidate, so wrong letters, joins and splits all combine. If the last word is still
 // being typed, the last piece may also read its stretch as just the beginning of a word.
 import ./budget { Budget }
+import ./capitals { Style }
 import ./phrase { Phrase }
 import ./prices { Prices }
 import ./stems
@@ -31,6 +32,7 @@ pub type Lattice {
   pub readonly as_typed: List<Piece> = [],      // one for each typed word
   pub readonly pieces: List<List<Piece>> = [],  // by where they start
   runs_on: List<Bool> = [],                     // for each typed word
+  styles: List<Style> = [],                     // for each typed word
   seen: Set<(Size, Size, WordId)> = Set(),
 
   // The words that each stem can be finished as, by where it starts and how many typos it has.
@@ -42,7 +44,7 @@ pub type Lattice {
   endings: Map<(Size, WordId), List<Piece>> = Map(),
 }
   claim @letters.size == @owners.size == @pieces.size
-  claim @phrase.words.size == @as_typed.size == @runs_on.size
+  claim @phrase.words.size == @as_typed.size == @runs_on.size == @styles.size
   claim counts_up(@owners, @phrase.words.size)
   claim every index, typed in @as_typed { is_whole_word(@owners, typed, index) }
   claim every index, runs_on in @runs_on {
@@ -156,7 +158,7 @@ pub fn Lattice.new(take phrase: Phrase, known: Vocabulary) -> Lattice {
   var lattice = Lattice { phrase }
   for index in 0..lattice.phrase.words.size {
     invariant lattice.letters.size == lattice.owners.size == lattice.pieces.size
-    invariant index == lattice.as_typed.size == lattice.runs_on.size
+    invariant index == lattice.as_typed.size == lattice.runs_on.size == lattice.styles.size
     invariant counts_up(lattice.owners, index)
     invariant are_sound(lattice.phrase, lattice.owners, lattice.pieces)
     invariant lattice.letters == lattice.phrase.letters(index)
@@ -171,6 +173,7 @@ pub fn Lattice.new(take phrase: Phrase, known: Vocabulary) -> Lattice {
     lattice.owners.grow_to(end, index)
     lattice.pieces.grow_to(end, [])
     lattice.runs_on.push(lattice.phrase.runs_on_after(index))
+    lattice.styles.push(Style.of(lattice.phrase.word(index)))
 
     word = known.ids.get(spelling)
     cost = if word is none { unknown_word_cost(known, end - start) } else { 0 }
@@ -191,6 +194,12 @@ pub fn Lattice.is_boundary(self, at: Size) -> Bool {
 // Whether a number, a code, punctuation or an end of the phrase is at this position.
 pub fn Lattice.is_break(self, at: Size) -> Bool {
   at == 0 or (@is_boundary(at) and not @runs_on[@owners[at - 1]])
+}
+
+// Returns the style of a new word that begins at this letter.
+pub fn Lattice.style_at(self, at: Size) -> Style {
+  style = @styles[@owners[at]]
+  if @is_boundary(at) { style } else { style.further_on() }
 }
 
 // Returns the word that the piece after this one can form a pair with.

@@ -1,7 +1,8 @@
 // Compares the speller with a model that tries every way of cutting up a phrase. The model is
-// written from README.md's "How phrases are ranked" and "Finishing the last word", and calls none
-// of the real code.
+// written from README.md's "How phrases are ranked", "Finishing the last word" and "Capitals", and
+// calls none of the real code.
 import random
+import unicode
 import ./codes
 import ./plain { distance }
 import ./speller { Answer, Speller }
@@ -40,13 +41,30 @@ fn World.word_cost(self, before: Text, word: Text) -> Int {
 }
 
 fn World.then(self, so_far: Reading, shown: Str, gap: Str, change_cost: Int) -> Reading {
-  word = shown.lower_ascii()
+  word = unicode.lower(shown)
   Reading {
     cost: so_far.cost + change_cost + @word_cost(so_far.last, word),
     text: "{so_far.text}{shown}{gap}",
     words: "{so_far.words}{word}{if gap.is_blank() { " " } else { "|" }}",
     last: if gap.is_blank() { word } else { "" },
   }
+}
+
+// Returns each letter of a new word, with the capitals of the typed word that it begins in.
+fn World.dress(self, word: Str, owner: Int, is_mid_word: Bool) -> List<Text> {
+  typed = @typed[owner].word.char_list()
+  is_all_capitals = typed.count(letter => unicode.is_upper(letter)) >= 2
+    and not typed.any(letter => unicode.is_lower(letter))
+  is_leading = unicode.is_upper(typed[0]) and not is_mid_word
+  var letters = word.char_list().map(letter => "{letter}")
+  for at in 0..letters.size {
+    capital = unicode.upper(letters[at])
+    if (is_all_capitals or (is_leading and at == 0)) and unicode.lower(capital) == letters[at] {
+      letters[at] = capital
+    }
+  }
+
+  letters
 }
 
 // Returns a reading for each word that the stem could be the beginning of.
@@ -56,6 +74,7 @@ fn World.finishes(
   stem: [Place],
   allowed: Int,
   spaces: Int,
+  is_mid_word: Bool,
 ) -> List<Reading> {
   typed = stem.map(place => place.letter)
   @counts.keys().filter_map(word => {
@@ -63,8 +82,9 @@ fn World.finishes(
     fits = List.filled_by(letters.size, size => (distance(typed, letters[..size]), size))
     (typos, size) = try fits.min_by(((far, long)) => (far, -long))
     if typos > allowed { return none }
-    rest = letters[size..].map(letter => "{letter}").join("")
-    Reading { ..@then(so_far, word, "", 50 + 300 * typos + 200 * spaces), rest }
+    shown = @dress(word, stem[0].owner, is_mid_word)
+    rest = shown[size..].join("")
+    Reading { ..@then(so_far, shown.join(""), "", 50 + 300 * typos + 200 * spaces), rest }
   })
 }
 
@@ -81,7 +101,7 @@ fn World.readings(self, so_far: Reading, left: [Place], is_mid_word: Bool) -> Li
     gap: Text = if splits { " " } else { @typed[owner].gap }
     is_whole = not is_mid_word and not splits and owner == first.owner
     has_lone_end = [first.owner, owner].any(end => stretch.count(place => place.owner == end) == 1)
-    is_known = @counts.has(@typed[owner].word.lower_ascii())
+    is_known = @counts.has(unicode.lower(@typed[owner].word))
     allowed = if is_whole {
       Int(size >= 3) + Int(size >= 6 and not is_known)
     } else {
@@ -94,14 +114,17 @@ fn World.readings(self, so_far: Reading, left: [Place], is_mid_word: Bool) -> Li
 
     if @is_typing and size == left.size and gap.is_empty() and (size > 1 or is_whole) {
       spaces = owner - first.owner
-      all.append(@finishes(so_far, stretch, Int(size >= 4 and not has_lone_end), spaces))
+      all.append(
+        @finishes(so_far, stretch, Int(size >= 4 and not has_lone_end), spaces, is_mid_word)
+      )
     }
 
     for word, _ in @counts {
       typos = distance(stretch.map(place => place.letter), word.char_list())
       if typos > allowed or (is_whole and typos == 0) { continue }
       change_cost = 300 * typos + 200 * (owner - first.owner + Int(splits))
-      all.append(@readings(@then(so_far, word, gap, change_cost), left[size..], splits))
+      shown = @dress(word, first.owner, is_mid_word).join("")
+      all.append(@readings(@then(so_far, shown, gap, change_cost), left[size..], splits))
     }
   }
 
@@ -111,7 +134,7 @@ fn World.readings(self, so_far: Reading, left: [Place], is_mid_word: Bool) -> Li
 fn World.best_readings(self, limit: Int) -> List<Reading> {
   var places = List<Place>(), as_typed = Reading {}
   for owner, typed in @typed {
-    for letter in typed.word.lower_ascii().chars { places.push(Place { letter, owner }) }
+    for letter in unicode.lower(typed.word).chars { places.push(Place { letter, owner }) }
     as_typed = @then(as_typed, typed.word, typed.gap, 0)
   }
 
@@ -392,7 +415,7 @@ test "with more work, a suggestion only gives way to a better one" (seed: u32) {
     }
 
     expect found.all(offer => offer.cost <= found[0].cost + 400)
-    expect Set.of(found.map(offer => offer.phrase.lower_ascii().words().list().join(" "))).size
+    expect Set.of(found.map(offer => unicode.lower(offer.phrase).words().list().join(" "))).size
       == found.size
     costs = found.map(offer => offer.cost)
   }

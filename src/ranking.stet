@@ -4,6 +4,7 @@
 part proofs/ranking
 
 import ./budget { Budget }
+import ./capitals { Written }
 import ./lattice { Lattice, Piece }
 import ./phrase { Phrase }
 import ./suggestion { Edit }
@@ -160,10 +161,12 @@ fn is_before(a: Path, b: Path) -> Bool {
   a.text < b.text or (a.rest_size() < b.rest_size() and a.text == b.text)
 }
 
-fn spelling(known: Vocabulary, piece: Piece) -> Str {
+// Returns the word that a piece brings in, with its capitals.
+fn new_word(piece: Piece, lattice: Lattice, known: Vocabulary) -> Written {
   proved require piece.word is not none
 
-  known.entry(piece.word else panic("an unknown word is only kept as typed")).spelling
+  entry = known.entry(piece.word else panic("an unknown word is only kept as typed"))
+  lattice.style_at(piece.start).write(entry.spelling, piece.rest_size)
 }
 
 // Returns every way of going on from the path, whose last word is `before`.
@@ -196,7 +199,12 @@ fn Path.extended(self, choice: Choice, cost: Int, lattice: Lattice, known: Vocab
 
   piece = choice.piece
   owner = lattice.owners[piece.end - 1]
-  word = if piece.is_as_typed { lattice.phrase.word(owner) } else { spelling(known, piece) }
+  word: Text = if piece.is_as_typed {
+    lattice.phrase.word(owner)
+  } else {
+    new_word(piece, lattice, known).text
+  }
+
   gap: Str = if lattice.is_boundary(piece.end) { lattice.phrase.gap_after(owner) } else { " " }
   Path { pieces: @pieces + [piece], cost, total: cost + choice.ahead, text: "{@text}{word}{gap}" }
 }
@@ -242,13 +250,14 @@ fn Path.edits(self, lattice: Lattice, known: Vocabulary) -> List<Edit> {
 
     if piece.is_as_typed { continue }
     end = lattice.phrase.words[lattice.owners[piece.end - 1]].end
+    word = new_word(piece, lattice, known).text
     if lattice.is_boundary(piece.start) {
       start = lattice.phrase.words[lattice.owners[piece.start]].start
-      edits.push(Edit { start, end, text: spelling(known, piece) })
+      edits.push(Edit { start, end, text: word })
     } else {
       edit split = edits[edits.size - 1]
       split.end = end
-      split.text.add(" {spelling(known, piece)}")
+      split.text.add(" {word}")
     }
   }
 
@@ -261,7 +270,13 @@ fn Path.candidate(self, lattice: Lattice, known: Vocabulary) -> Candidate {
   proved require if @pieces.last() is some(last) { lattice.allows_rest(last, known) }
   claim result.cost == @cost and result.text == @text and result.is_allowed(lattice.phrase, known)
 
-  Candidate { cost: @cost, edits: @edits(lattice, known), text: @text, rest_size: @rest_size() }
+  rest_size = if @pieces.last() is some(last) and last.rest_size > 0 {
+    new_word(last, lattice, known).rest_size
+  } else {
+    0
+  }
+
+  Candidate { cost: @cost, edits: @edits(lattice, known), text: @text, rest_size }
 }
 
 fn cost_as_typed(lattice: Lattice, known: Vocabulary) -> Int {

@@ -54,7 +54,7 @@ expect best("shoxs") == "shows"
 expect best("running shoxs") == "running shoes"
 
 // What isn't corrected keeps its case, its spaces and its punctuation.
-expect best(" \"RED\"  Shose, Zyxwv! ") == " \"RED\"  shoes, Zyxwv! "
+expect best(" \"RED\"  Shose, Zyxwv! ") == " \"RED\"  Shoes, Zyxwv! "
 expect best(each("Red running shoes", "MEN’S CAFE\u{301}", "", "?")) is none
 
 // A word is kept or corrected as a whole, whatever joins its letters.
@@ -112,7 +112,7 @@ expect offers("kaya xhoes wirless") == [("kaya xhoes wireless", 558)]
 
 // Part of a code, or a near miss, is corrected like anything else.
 expect offers("shoos 90") == [("shows 90", 528), ("shoes 90", 546)]
-expect offers("WHITT") == [("white", 522)]
+expect offers("WHITT") == [("WHITE", 522)]
 expect offers("kayazshoes") == [("kayak shoes", 1104), ("kayak shows", 1386)]
 
 // A shorter code is kept only where it stands by itself.
@@ -140,7 +140,7 @@ fn finishes(typed: Str, limit: Size = 3, counts_file: Str = sample_counts) -> Li
 
 // The last word is finished along with the other corrections, and only while it's being typed.
 expect finishes("wireless keyb") == ["wireless keyb[oard] 360"]
-expect finishes("Wirless KEYB") == ["wireless keyb[oard] 660"]
+expect finishes("Wirless KEYB") == ["Wireless KEYB[OARD] 660"]
 expect offers("wireless keyb") == []
 
 // A pair makes a finished word cheaper, but not across punctuation.
@@ -182,15 +182,94 @@ expect finishes("keyboa ") == ["keyboard  876"]
 // A number or a code isn't open, and a half-typed code is ordinary text.
 expect finishes(each("42keyb", "KAY AX", "rx pr")) == []
 expect finishes("42 keyb") == ["42 keyb[oard] 326"]
-expect finishes("KAYA") == ["kaya[k] 408"]
+expect finishes("KAYA") == ["KAYA[K] 408"]
 expect finishes("KAYAX sh") == ["KAYAX sh[ows] 278", "KAYAX sh[oes] 296", "KAYAX sh[elf] 356"]
 
 // A stem is compared in its plain form, and the rest is placed by the suggestion's bytes.
-expect finishes("« E\u{301}\u{ad}T", counts_file: "été 1") == ["« ét[é] 50"]
-expect finishes("MEN’S", counts_file: "men'sroom 1") == ["men's[room] 50"]
+expect finishes("« E\u{301}\u{ad}T", counts_file: "été 1") == ["« ÉT[É] 50"]
+expect finishes("MEN’S", counts_file: "men'sroom 1") == ["MEN'S[ROOM] 50"]
 
 // The stem could be "aa" or "aaa", since the word before has a typo either way.
 expect finishes("wxyzaaa", limit: 1, counts_file: "wxyzv 1\naaab 1") == ["wxyzv aaa[b] 610"]
+
+// Asks with the sample files and the server's default work limit.
+fn ask(typed: Str, limit: Size = 3, counts_file: Str = sample_counts) -> List<Suggestion> {
+  speller = Speller(vocabulary.parse(counts_file), codes.parse(sample_codes))
+  answer = speller.suggest(typed, limit, 500_000)
+  expect answer.is_complete
+  answer.suggestions
+}
+
+fn corrections(typed: Str, limit: Size = 3, counts_file: Str = sample_counts) -> List<Text> {
+  ask(typed, limit, counts_file).map(found => "{found.phrase} {found.cost}")
+}
+
+fn marks_of(found: Suggestion) -> List<(Int, Int)> {
+  found.marks.map(mark => (mark.start, mark.end))
+}
+
+// Each new word follows its own typed word, and one that isn't corrected stays as it was typed.
+expect corrections("Wirless Keybaord") == ["Wireless Keyboard 910"]
+expect corrections("WIRLESS keybaord") == ["WIRELESS keyboard 910"]
+expect corrections("wirless keybaord") == ["wireless keyboard 910"]
+expect corrections("WIrless") == ["Wireless 558"]
+expect corrections("wIRLESS") == ["wireless 558"]
+expect corrections("rEd Shoez") == ["rEd Shoes 757"]
+expect corrections("Wireless KEYBOARD") == []
+expect corrections("TSHIRT") == ["T-SHIRT 598"]
+expect corrections("Tshirt") == ["T-shirt 598"]
+expect corrections("MENS") == ["MEN'S 589"]
+expect corrections("KAYAX shoez 42") == ["KAYAX shoes 42 546"]
+expect corrections("Kayax Shoez 42") == ["Kayax Shoes 42 546"]
+
+test "the edits have the capitals" {
+  found = ask("Wirless Keybaord")[0]
+  expect found.edits.map(e => (e.start, e.end, copy e.text))
+    == [(0, 7, "Wireless"), (8, 16, "Keyboard")]
+  expect marks_of(found) == [(0, 8), (9, 17)]
+}
+
+// A split keeps a leading capital on its first word alone, and a join follows its first typed word.
+expect corrections("RUNNINGSHOES") == ["RUNNING SHOES 466"]
+expect corrections(each("Runningshoes", "RunningShoes")) == ["Running shoes 466"]
+expect corrections("Lap Top") == ["Laptop 446"]
+expect corrections("LAP top") == ["LAPTOP 446"]
+expect corrections("lap TOP") == ["laptop 446"]
+expect corrections("Re DHAT", 1, "red 1\nhat 1") == ["Red HAT 460"]
+
+// A finished word follows the same rules to its end.
+expect finishes("Wireless Keyb") == ["Wireless Keyb[oard] 360"]
+
+expect finishes("RUNNING SH")
+  == ["RUNNING SH[OES] 316", "RUNNING SH[OWS] 536", "RUNNING SH[ELF] 614"]
+
+expect finishes("RUNNING S") == ["RUNNING S[hoes] 316", "RUNNING S[hows] 536", "RUNNING S[ize] 566"]
+
+test "capitals are kept in any script, and marks and rests count the bytes that are sent" {
+  listed = each("café 10\nобувь 10", "Café 10\nОБУВЬ 10")
+  expect corrections("CAFE", 3, listed) == ["CAFÉ 330"]
+  expect marks_of(ask("CAFE", 3, listed)[0]) == [(0, 5)]
+  expect corrections("Обувб", 3, listed) == ["Обувь 330"]
+  expect marks_of(ask("Обувб", 3, listed)[0]) == [(0, 10)]
+
+  // "Ɐ" has one byte more than "ɐ".
+  expect marks_of(ask("ABX ABX", 1, "abɐ 1")[0]) == [(0, 5), (6, 11)]
+  expect finishes("ⱯB", 1, "ɐbɐ 1") == ["ⱯB[Ɐ] 50"]
+}
+
+// Ties go by the bytes that are sent.
+expect corrections("Lap stnad", 3, "lad 1000\nlap 1\nstand 999")
+  == ["Lad stand 660", "Lap stand 660"]
+
+expect corrections("Lap stnad", 1, "lad 1000\nlap 1\nstand 999") == ["Lad stand 660"]
+expect corrections("всх", 3, "все 1\nвсё 1") == ["все 330", "всё 330"]
+expect corrections("ВСХ", 3, "все 1\nвсё 1") == ["ВСЁ 330", "ВСЕ 330"]
+
+// Capitals never turn a word into one that isn't listed, into another that is, or into the typo.
+expect corrections(each("STRASE", "STRAXE"), 1, "straße 1") == ["STRAßE 300"]
+expect corrections("STRASSE", 1, "straße 1") == ["STRAßE 600"]
+expect corrections("MASE", 3, "maße 9\nmasse 1") == ["MAßE 305", "MASSE 400"]
+expect corrections("KAPI", 3, "kapı 1") == ["KAPı 300"]
 
 test "a word that's listed isn't corrected in part" {
   (listed, typed) = each(
@@ -262,7 +341,7 @@ test "on any phrase, the edits give the suggestion and leave numbers and codes a
     var text: Text = typed
     for change in reverse found.edits {
       text = "{text[..change.start]}{change.text}{text[change.end..]}"
-      expect change.text.words().all(word => counts.words().has(word))
+      expect change.text.words().all(word => is_listed_in_some_style(word))
     }
 
     expect text == found.phrase and text != typed
@@ -282,9 +361,17 @@ test "each word of a suggestion was typed or is listed, and no phrase is offered
   for found in shop().suggest(typed, 5, plenty).suggestions {
     expect offered.add(found.phrase)
     for word in words_in(found.phrase) {
-      expect words_in(typed).has(word) or counts.words().has(word)
+      expect words_in(typed).has(word) or is_listed_in_some_style(word)
     }
   }
+}
+
+fn is_listed_in_some_style(word: Str) -> Bool {
+  counts.words().any(listed => {
+    word == listed
+      or word == unicode.upper(listed)
+      or word == listed[..1].upper_ascii() + listed[1..]
+  })
 }
 
 fn words_in(text: Str) -> List<Text> {

@@ -1,5 +1,6 @@
 // A suggestion, and the rules that every one has to meet. The search only proposes edits, and this
 // module is the one way to turn them into something that can be sent.
+import ./capitals { Style }
 import ./phrase { Phrase }
 import ./stems
 import ./vocabulary { Vocabulary }
@@ -129,7 +130,7 @@ pub spec fn are_allowed(edits: [Edit], typed: Phrase, known: Vocabulary) -> Bool
 }
 
 pub spec fn has_only_listed(text: Str, known: Vocabulary) -> Bool {
-  text.split(' ').all(word => known.ids.has(word))
+  text.split(' ').all(word => known.has(word))
 }
 
 pub spec fn has_last_word(text: [u8], word: [u8]) -> Bool {
@@ -137,15 +138,21 @@ pub spec fn has_last_word(text: [u8], word: [u8]) -> Bool {
 }
 
 // The phrase is open, and the last edit reaches its end. That edit's last word begins with the last
-// letters that were typed, but for a typo, and goes on for `rest_size` bytes.
+// letters that were typed, but for a typo and their capitals, and goes on for `rest_size` bytes.
 pub spec fn are_finishing(edits: [Edit], typed: Phrase, known: Vocabulary, rest_size: Int) -> Bool {
   letters = typed.letters(typed.words.size)
   typed.is_open
     and edits.last() is some(last)
     and last.end == typed.text.size
     and any entry in known.entries {
-      has_last_word(last.text.bytes, entry.spelling.bytes) and any start in 0..letters.size {
-        stems.is_rest(letters[start..], entry.spelling, rest_size)
+      any plain_size in 1..=entry.spelling.size {
+        (any start in 0..letters.size {
+          stems.is_rest(letters[start..], entry.spelling, plain_size)
+        })
+          and any style: Style {
+            word = style.write(entry.spelling, plain_size)
+            has_last_word(last.text.bytes, word.text.bytes) and word.rest_size == rest_size
+          }
       }
     }
 }
@@ -180,7 +187,7 @@ pub fn Suggestion.of(
 
   // Every word that's brought in is in the vocabulary.
   claim if result is not none {
-    every change in edits { change.text.split(' ').all(word => known.ids.has(word)) }
+    every change in edits { change.text.split(' ').all(word => known.has(word)) }
   }
 
   // Every number and product code comes through as it was typed.
@@ -199,7 +206,7 @@ pub fn Suggestion.of(
     }
 
     if not typed.protected.all(span => change.avoids(span)) { return none }
-    if not change.text.split(' ').all(word => known.ids.has(word)) { return none }
+    if not change.text.split(' ').all(word => known.has(word)) { return none }
   }
 
   prove every span: Span {

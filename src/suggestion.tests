@@ -18,7 +18,11 @@ test "edits count bytes of the typed phrase, and marks count bytes of the sugges
 }
 
 test "a word from outside the vocabulary is refused" {
-  expect suggest([(0, 4, each("blue", "red blue", "Red", "", "red  hat"))]) is none
+  expect suggest([(0, 4, each("blue", "red blue", "Blue", "", "red  hat"))]) is none
+}
+
+test "a listed word may have capitals" {
+  expect suggest([(0, 4, each("Red", "RED HAT"))]) is not none
 }
 
 test "an edit of a code or a number is refused" {

@@ -74,7 +74,7 @@ spec fn written(piece: Piece, lattice: Lattice, known: Vocabulary) -> [u8] {
   word = if piece.is_as_typed {
     typed[span.start..span.end]
   } else if piece.word is some(id) and known.entries.get(Int(id)) is some(entry) {
-    entry.spelling.bytes
+    lattice.style_at(piece.start).write(entry.spelling, piece.rest_size).text.bytes
   } else {
     []
   }
@@ -95,7 +95,10 @@ spec fn is_last_edit(edits: [Edit], piece: Piece, lattice: Lattice, known: Vocab
       and last.end == lattice.phrase.words[lattice.owners[piece.end - 1]].end
       and piece.word is some(id)
       and known.entries.get(Int(id)) is some(entry)
-      and suggestion.has_last_word(last.text.bytes, entry.spelling.bytes))
+      and suggestion.has_last_word(
+        last.text.bytes,
+        lattice.style_at(piece.start).write(entry.spelling, piece.rest_size).text.bytes,
+      ))
 }
 
 spec fn wording(pieces: [Piece], lattice: Lattice, known: Vocabulary) -> [u8] {
