@@ -376,7 +376,7 @@ pub fn Lattice.finish(edit self, known: Vocabulary, costs: Prices, count: Size, 
     for typos in 0..2 {
       ranges = @stems.get((start, typos)) else continue
       if not @finished.add((start, typos, before)) { continue }
-      for word in costs.cheapest(before, ranges, count, edit work) {
+      for word in costs.cheapest(before, ranges, @style_at(start), count, edit work) {
         work.spend(@letters.size - start)
         @add_finish(start, typos, before, word, known)
       }

@@ -286,6 +286,96 @@ test "the speller finishes words as the model does, for any limit" (seed: u32, i
     == world.ask(speller, 5, plenty)
 }
 
+// The capitals of these letters sort in another order, or are longer, or would be other letters.
+fn respell(word: Str, alphabet: [Char]) -> Text {
+  unicode.lower(word)
+    .char_list()
+    .map(letter => "{alphabet[if letter == 'a' { 0 } else if letter == 'b' { 1 } else { 2 }]}")
+    .join("")
+}
+
+// A world in other letters, whose phrase has no capitals. Half of them have many ties.
+fn World.respelled(self, seed: u32) -> World {
+  alphabet = ["яёа", "ßàɐ", "ÿāb"][Int(seed % 3)].char_list()
+  is_level = seed % 2 == 0
+  World {
+    counts: Map.of_pairs(
+      @counts.map((word, count) => (respell(word, alphabet), if is_level { 1 } else { count }))
+    ),
+    pairs: Map.of_pairs(
+      @pairs.map((pair, count) => ((respell(pair.0, alphabet), respell(pair.1, alphabet)), count))
+    ),
+    typed: @typed.map(typed => Typed { ..typed, word: respell(typed.word, alphabet) }),
+    is_typing: @is_typing,
+  }
+}
+
+// Each typed word gets capitals throughout, at its beginning, here and there, or nowhere.
+fn World.with_capitals(take self, seed: u32) -> World {
+  var rng = random.new(seed)
+  for edit typed in @typed {
+    kind = rng.below(5)
+    var word = ""
+    for at, letter in typed.word.char_list() {
+      is_raised = kind < 2 or (kind == 2 and at == 0) or (kind == 3 and rng.below(2) == 0)
+      word.push_char(if is_raised { unicode.upper_char(letter) } else { letter })
+    }
+
+    typed.word = word
+  }
+
+  self
+}
+
+// The last typed word begins more words than are offered, and so do those with another first
+// letter.
+fn make_crowded_world(seed: u32) -> World {
+  var world = make_typing_world(seed), rng = random.new(seed)
+  stem = unicode.lower(world.typed[world.typed.size - 1].word)
+  tail = stem.char_list()[1..].map(letter => "{letter}").join("")
+  for _ in 0..16 {
+    word = pick(edit rng, ["a", "b", "é"]) + tail + make_word(edit rng, 3)
+    world.counts[word] = 100
+    if rng.below(2) == 0 and world.counts.has(world.typed[0].word) {
+      world.pairs[(world.typed[0].word, word)] = 100
+    }
+  }
+
+  world
+}
+
+test "the speller agrees with the model on capitals, for any limit" (seed: u32) {
+  world = each(make_world(seed), make_typing_world(seed), make_crowded_world(seed))
+    .respelled(seed)
+    .with_capitals(seed)
+  speller = speller_for(world.lines())
+  expected = world.best_readings(5).map(best => (best.cost, copy best.text, copy best.rest))
+  for limit in 1..=5 {
+    answer = world.ask(speller, limit, plenty)
+    expect answer.is_complete
+    expect answer.suggestions.map(found => (found.cost, copy found.phrase, rest_of(found)))
+      == expected.first_items(limit)
+  }
+}
+
+// This doesn't use the model. Capitals may change which of the tied phrases make the limit.
+test "capitals never change what a suggestion costs" (seed: u32) {
+  world = each(make_world(seed), make_typing_world(seed)).respelled(seed)
+  speller = speller_for(world.lines())
+  small = world.ask(speller, 5, plenty).suggestions
+  raised = world.with_capitals(seed).ask(speller, 5, plenty).suggestions
+  expect raised.map(found => found.cost) == small.map(found => found.cost)
+  for found in raised {
+    expect found.cost == raised[raised.size - 1].cost
+      or small.any(
+        same => same.cost == found.cost
+          and same.phrase.words().list() == unicode.lower(found.phrase).words().list()
+      )
+  }
+
+  expect small.all(found => found.phrase == unicode.lower(found.phrase))
+}
+
 test "the typing worlds often finish a word, and often in more ways than are offered" {
   results = List.filled_by(200, seed => make_typing_world(u32(seed)).best_readings(6))
   finished = results.map(found => found.count(reading => reading.rest.size > 0))

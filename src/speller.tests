@@ -265,6 +265,20 @@ expect corrections("Lap stnad", 1, "lad 1000\nlap 1\nstand 999") == ["Lad stand 
 expect corrections("всх", 3, "все 1\nвсё 1") == ["все 330", "всё 330"]
 expect corrections("ВСХ", 3, "все 1\nвсё 1") == ["ВСЁ 330", "ВСЕ 330"]
 
+// That decides which finishes are offered at all, by themselves or after a word.
+test "a stem that begins many tied words gets those that are first in its capitals" {
+  listed =
+    "абвгдеё".char_list().map(letter => "на{letter} 1\nи на{letter} 1").join("\n") + "\nи 1\nя 92"
+  expect finishes("на", 1, listed) == ["на[а] 250"]
+  expect finishes("На", 1, listed) == ["На[а] 250"]
+  expect finishes("НА", 1, listed) == ["НА[Ё] 250"]
+  expect finishes("и НА", 1, listed) == ["и НА[Ё] 335"]
+
+  firsts = "абвгдеё".char_list().map(letter => "{letter}лкаа 1").join("\n")
+  expect finishes("ялка", 1, firsts) == ["алка[а] 435"]
+  expect finishes("Ялка", 1, firsts) == ["Ёлка[а] 435"]
+}
+
 // Capitals never turn a word into one that isn't listed, into another that is, or into the typo.
 expect corrections(each("STRASE", "STRAXE"), 1, "straße 1") == ["STRAßE 300"]
 expect corrections("STRASSE", 1, "straße 1") == ["STRAßE 600"]
