@@ -279,6 +279,14 @@ test "a stem that begins many tied words gets those that are first in its capita
   expect finishes("Ялка", 1, firsts) == ["Ёлка[а] 435"]
 }
 
+// The last word can begin in either typed word, and is offered once whatever follows its sigma.
+test "phrases that differ only in case count as one" {
+  expect corrections("abcdw XYZ", 5, "abcd 1\nwxyz 1") == ["abcd wxyz 460", "abcd XYZ 810"]
+  tail = each("", ".αβγδ", ".KAYAX")
+  expect ask("αβγδο ΔΟΣ{tail}", 5, "αβγδ 1\nοδος 1").map(found => copy found.phrase)
+    == ["αβγδ οδος{tail}", "αβγδ ΔΟΣ{tail}"]
+}
+
 // Capitals never turn a word into one that isn't listed, into another that is, or into the typo.
 expect corrections(each("STRASE", "STRAXE"), 1, "straße 1") == ["STRAßE 300"]
 expect corrections("STRASSE", 1, "straße 1") == ["STRAßE 600"]

@@ -28,7 +28,20 @@ pub fn fold(text: Str) -> Text {
 }
 
 // Texts that differ only in their spacing, or in what `normalize` ignores, have the same gist.
-pub fn gist(text: Str) -> Text { normalize(unicode.words(text).join(" ")) }
+pub fn gist(text: Str) -> Text {
+  spaced = unicode.words(text).join(" ")
+  if not spaced.contains("Σ") { return normalize(spaced) }
+
+  // Each word is lowered by itself, or the "Σ" that ends "ΟΔΟΣ" wouldn't be final in "ΟΔΟΣ.AB".
+  var lowered = "", done = 0
+  for word in find(spaced) {
+    lowered.add(spaced[done..word.start])
+    lowered.add(unicode.lower(spaced[word.start..word.end]))
+    done = word.end
+  }
+
+  normalize(lowered + spaced[done..])
+}
 
 fn plain_form(char: Char) -> Char {
   match char {

@@ -26,6 +26,8 @@ expect normalize("Men's") == "men's"
 expect normalize("MEN’S") == "men's"
 expect normalize("CAFE\u{301}") == "café"
 
+expect gist("ΟΔΟΣ.AB,  Σ!") == gist("οδος.ab, σ!")
+
 test "words come in order, and each is a word by itself" (text: Text) {
   spans = find(text)
   for i, span in spans {
