@@ -67,6 +67,18 @@ test "a finished word's suggestion has its rest, and no other has that member" {
   })
 }
 
+test "a reply has the capitals that were typed" {
+  with_server(() => {
+    expect send(`{"phrase":"Rde SHOE","limit":1,"typing":true}`).starts_with(
+      [
+        `{"suggestions":[{"phrase":"Red SHOES","cost":552,`,
+        `"edits":[{"start":0,"end":3,"text":"Red"},{"start":4,"end":8,"text":"SHOES"}],`,
+        `"marks":[{"start":0,"end":3},{"start":4,"end":9}],"rest":{"start":8,"end":9}}],`,
+      ].join("")
+    )
+  })
+}
+
 test "a request that isn't typing gets the reply that it got before words were finished" {
   with_server(() => {
     typing = each("", `,"typing":false`)

@@ -46,10 +46,15 @@ fn letter(index: Int) -> Char { Char(u8('a' + index % 26)) }
 // A fifth of the words begin with "s", and those all tie, by themselves and after "the". The other
 // pairs follow the hundreds of words that are one typo from "with", and each has its own best few.
 // Five words are as long as a finished word may be, and a commoner one wouldn't fit in a reply.
+// The same goes for the words with "ΐ" once they're in capitals, which make it three times as long.
 fn write_typing_vocabulary() {
   var file = "the 90000000\nx 900000000\ny 900000000\nxy 100\n"
   for i in 0..5 { file.add("{"ж".repeat(999)}a{letter(i)} 1000\n") }
   file.add("{"ж".repeat(40_000)} 2000\n")
+  for i in 0..5 {
+    file.add("яя{"ΐ".repeat(332)}aaa{letter(i)} 1000\n")
+    file.add("яя{"ΐ".repeat(990)}{letter(i)} 2000\n")
+  }
 
   var s_words = List<Text>()
   for i in 0..word_count {
@@ -168,7 +173,7 @@ fn check_flood(socket: net.Socket) {
 }
 
 fn check_typing(socket: net.Socket) {
-  for phrase in ["s"[..], "the s", "with s", "with saab"] {
+  for phrase in ["s"[..], "the s", "with s", "with saab", "S", "THE S", "WITH SAAB"] {
     reply = ask(socket, phrase, is_typing: true)
     if not reply.at("complete").bool() or not reply.at("suggestions").item(4).has_value() {
       panic("the first keystrokes didn't get a complete reply")
@@ -179,12 +184,19 @@ fn check_typing(socket: net.Socket) {
     panic("the tie didn't go to the first word")
   }
 
-  largest = ask(socket, "xy\u{1}".repeat(84) + "ж", is_typing: true)
-  if largest.at("suggestions").list(found => found.at("rest").has_value()) != [true; 5] {
-    panic("the largest reply isn't whole")
+  if first_phrase(ask(socket, "The SA", is_typing: true)) != "The SAAAAING" {
+    panic("the capitals weren't kept")
+  }
+
+  for phrase in ["xy\u{1}".repeat(84) + "ж", "XY\u{1}".repeat(84) + "ЯЯ"] {
+    largest = ask(socket, phrase, is_typing: true)
+    if largest.at("suggestions").list(found => found.at("rest").has_value()) != [true; 5] {
+      panic("the largest reply isn't whole")
+    }
   }
 
   _ = ask(socket, "with ".repeat(50) + "saaxai", is_typing: true)
+  _ = ask(socket, "WITH ".repeat(50) + "SAAXAI", is_typing: true)
 }
 
 // Runs the server on the files that have been written.
