@@ -26,7 +26,12 @@ pub fn Style.further_on(self) -> Style {
 // Adds `capital` in place of `letter`, or else its capital of several characters. The letter stays
 // small if that would read back as something else, as "SS" for "ß" would.
 fn add_capital(edit text: Text, letter: Char, capital: Char) {
-  if capital != letter and (unicode.lower_char(capital) == letter or letter == 'ς') {
+  claim text.size > old text.size
+  claim if letter != ' ' and not (old text).has(' ') { not text.has(' ') }
+
+  if letter == 'ς' {
+    text.add("Σ")
+  } else if capital != letter and unicode.lower_char(capital) == letter {
     text.push_char(capital)
   } else if unicode.is_lower(letter) and words.normalize(unicode.upper("{letter}")) == "{letter}" {
     text.add(unicode.upper("{letter}"))
@@ -37,8 +42,13 @@ fn add_capital(edit text: Text, letter: Char, capital: Char) {
 
 // It goes letter by letter, so a word can be done in parts.
 fn Style.apply(self, plain: Str) -> Text {
+  claim result.is_empty() == plain.is_empty()
+  claim if not plain.has(' ') { not result.has(' ') }
+
   var text = "", style = self
   for letter in plain.chars {
+    invariant if not plain.has(' ') { not text.has(' ') and not _rest.has(' ') }
+
     match style {
       :lower_case => text.push_char(letter)
       :leading_capital => add_capital(edit text, letter, unicode.title_char(letter))
@@ -57,6 +67,16 @@ pub data Written { text: Text, rest_size: Size }
 // Writes a vocabulary word, whose last `rest_size` bytes haven't been typed. What's written is
 // always that word, so it stays in lower case if a "Σ" would read back as the other sigma.
 pub fn Style.write(self, word: Str, rest_size: Size = 0) -> Written {
+  claim result.text == word or words.normalize(result.text) == word
+  claim if not word.has(' ') { not result.text.has(' ') }
+  claim (result.rest_size == 0) == (rest_size == 0)
+
+  // The rest begins at the same letter, however many bytes the capitals take.
+  claim result == Written { text: word, rest_size }
+    or (result.rest_size <= result.text.size
+      and result.text.bytes[..result.text.size - result.rest_size]
+        == @apply(word[..word.size - rest_size]).bytes)
+
   if self is :lower_case { return Written { text: word, rest_size } }
   cut = word.size - rest_size
   rest = @further_on().apply(word[cut..])

@@ -376,6 +376,15 @@ test "capitals never change what a suggestion costs" (seed: u32) {
   expect small.all(found => found.phrase == unicode.lower(found.phrase))
 }
 
+test "no edit changes just the capitals of what was typed" (seed: u32) {
+  world = each(make_world(seed), make_typing_world(seed)).respelled(seed).with_capitals(seed)
+  for found in world.ask(speller_for(world.lines()), 5, plenty).suggestions {
+    for change in found.edits {
+      expect unicode.lower(change.text) != unicode.lower(world.phrase()[change.start..change.end])
+    }
+  }
+}
+
 test "the typing worlds often finish a word, and often in more ways than are offered" {
   results = List.filled_by(200, seed => make_typing_world(u32(seed)).best_readings(6))
   finished = results.map(found => found.count(reading => reading.rest.size > 0))

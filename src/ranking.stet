@@ -164,6 +164,7 @@ fn is_before(a: Path, b: Path) -> Bool {
 // Returns the word that a piece brings in, with its capitals.
 fn new_word(piece: Piece, lattice: Lattice, known: Vocabulary) -> Written {
   proved require piece.word is not none
+  claim known.find(result.text) is not none and not result.text.has(' ')
 
   entry = known.entry(piece.word else panic("an unknown word is only kept as typed"))
   lattice.style_at(piece.start).write(entry.spelling, piece.rest_size)

@@ -114,7 +114,9 @@ pub fn Speller.suggest(
 
   // Every word that's brought in is in the vocabulary.
   claim every found in result.suggestions {
-    every change in found.edits { change.text.split(' ').all(word => @known.has(word)) }
+    every change in found.edits {
+      change.text.split(' ').all(word => @known.find(word) is not none)
+    }
   }
 
   // Every number in the text comes through as it was typed, and so does every product code.

@@ -130,7 +130,7 @@ pub spec fn are_allowed(edits: [Edit], typed: Phrase, known: Vocabulary) -> Bool
 }
 
 pub spec fn has_only_listed(text: Str, known: Vocabulary) -> Bool {
-  text.split(' ').all(word => known.has(word))
+  every word in text.split(' ').remaining() { known.find(word) is not none }
 }
 
 pub spec fn has_last_word(text: [u8], word: [u8]) -> Bool {
@@ -187,7 +187,9 @@ pub fn Suggestion.of(
 
   // Every word that's brought in is in the vocabulary.
   claim if result is not none {
-    every change in edits { change.text.split(' ').all(word => known.has(word)) }
+    every change in edits {
+      change.text.split(' ').all(word => known.find(word) is not none)
+    }
   }
 
   // Every number and product code comes through as it was typed.
@@ -206,7 +208,7 @@ pub fn Suggestion.of(
     }
 
     if not typed.protected.all(span => change.avoids(span)) { return none }
-    if not change.text.split(' ').all(word => known.has(word)) { return none }
+    if not change.text.split(' ').all(word => known.find(word) is not none) { return none }
   }
 
   prove every span: Span {

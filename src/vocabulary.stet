@@ -137,8 +137,10 @@ pub fn parse(file: Str) -> Vocabulary {
 
 pub fn Vocabulary.entry(self, word: WordId) -> read Entry { @entries[Int(word)] }
 
-// Whether the word is listed, as it stands or in its plain form.
-pub fn Vocabulary.has(self, word: Str) -> Bool { @ids.has(word) or @ids.has(words.normalize(word)) }
+// Returns the listed word that this is, as it stands or in its plain form.
+pub fn Vocabulary.find(self, word: Str) -> WordId? {
+  @ids.get(word) else @ids.get(words.normalize(word))
+}
 
 // What a word costs, after another or with none before it.
 pub spec fn Vocabulary.cost_in_context(self, before: WordId?, word: WordId) -> Int {
