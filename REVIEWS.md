@@ -1,5 +1,50 @@
 # Reviews
 
+## 2027-01-06, second review, at f6d5ced
+
+Two more small bugs, both with invisible characters. The first review's findings, below, are still open. Examples use sample/counts.txt and the default limits unless they say otherwise.
+
+### What was tried
+
+- Vocabularies counted from real translated text in 20 languages, with 5,000 phrases from that text. Every reply was complete, and its edits gave its suggestions. First keystrokes took under 28,000 steps, even with 222,000 words from 17 languages in one file.
+- Those phrases in lower case, sent also to builds from before capitals (ab41704) and before finishing (834504b), for rules 12 and 10. The replies were the same, down to `work`, under low work limits too.
+- 300 phrases, each under about 100 work limits. `complete` was false just when the limit was below the full search's work, and more work never made a suggestion worse.
+- 21,000 different characters in words, the signs among them in long codes, and each cased letter in a short code. Also 50,000 requests in letters that change size or combine. None went unanswered. The one code that was missed had the obsolete `ŉ`, typed in capitals.
+- 100,000 UUIDs as codes loaded in seconds, and memory didn't grow over 60,000 requests. Of 80 heavy requests at once under the highest `--max-work`, each got an answer or `busy` within about a second. Odd JSON, bad options, a port in use and a vocabulary from a pipe showed nothing wrong.
+
+### Bugs
+
+**1. A listed word that ends in a zero-width joiner is dropped, and then "corrected" to another word.**
+
+Malayalam is often written with U+200D at the end of a word, where it gives the last letter its shape. Take a vocabulary of two lines:
+
+| Word | Its characters | Count |
+|-|-|-|
+| അവന്‍ ("he") | U+0D05 U+0D35 U+0D28 U+0D4D U+200D | 1000 |
+| അവനു ("to him") | U+0D05 U+0D35 U+0D28 U+0D41 | 1 |
+
+Send the first word as the phrase. It should get no suggestion, since it's spelled just as it's listed and is by far the likelier word. It gets the second word (300), with the U+200D left over after it. The only sign of trouble is `skipped 1 lines` in the log.
+
+NOTES.md says that an entry that isn't a word is skipped, but this is an ordinary word, and a joiner inside a word is accepted. In the real Malayalam text, 1,073 of 5,529 different words ended in U+200D or U+200C. With the vocabulary counted from that text, 324 of them were offered a change when typed as listed. The newer spelling, which ends in U+0D7B, works.
+
+**2. A hidden character beside a space turns off the pair and the join there.**
+
+| Phrase | What it should get | What it gets |
+|-|-|-|
+| `running`, U+200E, a space, `shoxs` | `shoes` (566), then `shows` (786) | `shows` (786), then `shoes` (804) |
+| `running`, U+200E, a space, `sh`, with `typing` | `shoes` first (316) | `shows` first (536) |
+| `key`, U+00AD, a space, `board` | `keyboard` (476) | nothing |
+
+The right answers are those for the same phrases without the hidden character. NOTES.md says that words are compared without regard to "hidden characters such as a soft hyphen", and README.md says that only punctuation, a number or a code stops a join or a pair. U+200F, U+2060 and U+FEFF do the same, and so does U+200E after the space. Direction marks come with pasted text, above all in Hebrew and Arabic. Inside a word, a soft hyphen makes no difference.
+
+### For the owner to decide
+
+- **Should a second `--protected` be refused?** With `--protected sample/codes.txt --protected more.txt`, where more.txt has `TOPP`, only the last file counts. The server starts with no warning and offers `KAYAK` for `KAYAX`. Many commands let the last option win, but here it leaves codes unprotected.
+- **Should a word be able to end in an apostrophe?** `mens' shoes` gets `men's' shoes`. A listed `kids'` is skipped, so with `kids' 1000`, `kid's 10` and `shoes 100`, the correct `kids' shoes` gets `kid's' shoes`. This follows from README.md's rule for what a word is.
+- **Should other signs inside a word count?** By the same rule, Catalan `col·lecció` and Hebrew `צ׳יפס` are skipped, and their halves are corrected separately. With `elecció` and `sol` listed too, the first gets `sol·elecció`. With `typing`, an accent typed for an apostrophe, as in `men´s`, gets `men´shows`.
+- **Should `t shirt` get `t-shirt`?** `tshirt` does, but `t shirt` and `men s` get nothing, since a join has no typo when a space cuts off its first or last letter. With `typing`, `t sh` gets `t shows`.
+- **Should Korean be finished in the middle of a syllable?** With `신발` listed, its keystrokes show `ㅅ`, `시`, `신`, `신ㅂ` and `신바`. Only `신` is finished, since a whole syllable counts as one letter.
+
 ## 2027-01-06, at cf5887a
 
 Two small bugs, both on unusual input. Examples use sample/counts.txt and the default limits unless they say otherwise.
