@@ -293,6 +293,24 @@ expect corrections("STRASSE", 1, "straße 1") == ["STRAßE 600"]
 expect corrections("MASE", 3, "maße 9\nmasse 1") == ["MAßE 305", "MASSE 400"]
 expect corrections("KAPI", 3, "kapı 1") == ["KAPı 300"]
 
+// Asks with the sample vocabulary and just this code.
+fn with_code(code: Str, typed: Str) -> List<Text> {
+  answer = Speller(vocabulary.parse(sample_counts), codes.parse(code)).suggest(typed, 3, 500_000)
+  expect answer.is_complete
+  answer.suggestions.map(found => "{found.phrase} {found.cost}")
+}
+
+// An unseen character doesn't hide a short code, in the file or in the phrase.
+expect with_code("TOPP™\u{fe0f}", "red TOPP™") == []
+expect with_code(each("TOPP\u{fe0f}", "TO\u{200b}PP"), "red TOPP") == []
+expect with_code(each("TOPP\u{fe0f}", "TO\u{200b}PP"), "TOPP shoez") == ["TOPP shoes 546"]
+expect with_code("SHOS", "SHO{each('\u{200c}', '\u{200d}', '\u{34f}', '\u{3164}')}S") == []
+
+// A zero-width space sets a code off from other letters, which are still corrected.
+expect with_code("SHOS", "red\u{200b}SHOS") == []
+expect with_code("SHOS", "rde\u{200b}SHO\u{200d}S") == ["red\u{200b}SHO\u{200d}S 511"]
+expect with_code("SHOS", each("redSHOS", "red\u{ad}SHOS")) == ["red shows 939", "red shoes 957"]
+
 test "a word that's listed isn't corrected in part" {
   (listed, typed) = each(
     ("wireless 9\nwire 1\nlens 1", "wire\u{ad}less"),
