@@ -67,16 +67,42 @@ test "any code is found where it's typed just as it's listed" (line: Text, befor
   expect found(code, "{before} {code}").has(code)
 }
 
-fn with_char(text: Str, at: Int, char: Char) -> Text { "{text[..at]}{char}{text[at..]}" }
+fn with_text(text: Str, at: Int, added: Str) -> Text { "{text[..at]}{added}{text[at..]}" }
 
-test "no invisible character hides a code, wherever it is in the file or the phrase" {
-  code = "ab-c d"
-  for char in plain.format_chars().filter(char => unicode.is_default_ignorable(char)) {
+test "no unseen character hides a code, wherever it is in the file or the phrase" {
+  code: Str = each("ab-c d", "a™", "e\u{301}x", "\u{1100}\u{1161}\u{11a8}")
+  for char in plain.unseen_chars() {
     for at in 0..=code.size {
-      // Between two letters, these are part of the spelling or stand for a space.
-      if at == 1 and char is '\u{180e}' | '\u{200b}'..='\u{200d}' { continue }
-      expect found("x\n{with_char(code, at, char)}", code) == [code]
-      expect found(code, with_char(code, at, char)).size == 1
+      if not code.is_boundary(at) { continue }
+      expect found("x-\n{with_text(code, at, "{char}")}", code) == [code]
+      expect found(code, with_text(code, at, "{char}")).size == 1
+    }
+  }
+}
+
+fn sprinkle(take text: Text, unseen: [(u8, plain.Unseen)]) -> Text {
+  for (place, char) in unseen {
+    text = with_text(text, text.first_bytes(Int(place) % (text.size + 1)).size, char.text)
+  }
+
+  text
+}
+
+// The code's own spaces may be typed as zero-width ones too.
+test "a code's words are all held, whatever unseen characters are in it and set it off" (
+  code: Code,
+  in_file: List<(u8, plain.Unseen)>,
+  in_phrase: List<(u8, plain.Unseen)>,
+) {
+  pieces = code.first_items(each(1, 2, 3, 8))
+  listed = sprinkle(pieces.map(piece => copy piece.listed).join(""), in_file)
+  typed = unicode.words(pieces.map(piece => copy piece.typed).join("")).join(each(" ", "\u{200b}"))
+  gap = each(" ", "\u{200b}", "\u{200c}", "\u{200d}")
+  text = "w{gap}{sprinkle(typed, in_phrase)}{gap}w"
+  held = parse(listed).find(text)
+  for (at, char) in unicode.char_indices(text) {
+    if words.is_letter(char) and char != 'w' and not unicode.is_default_ignorable(char) {
+      expect held.any(span => span.start <= at < span.end)
     }
   }
 }

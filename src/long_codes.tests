@@ -33,9 +33,6 @@ test "no invisible character hides a long code or adds to its length" {
   for char in plain.chars_with("Default_Ignorable_Code_Point") {
     expect found("ab{char}cd", "ab{char}cd") == []
     for at in 0..=code.size {
-      // A zero-width space or an unassigned code point ends a word, so an accent after one has no
-      // letter.
-      if at == 2 and (char == '\u{200b}' or unicode.category(char) is :unassigned) { continue }
       spoiled = (code[..at] + [char] + code[at..]).map(each => "{each}").join("")
       expect found(spoiled, "xaéb 7cx").size == 1
       expect found("aéb7c", "x{spoiled}x").size == 1

@@ -34,6 +34,28 @@ pub fn spell(word: [Letter]) -> Text { word.map(letter => copy letter.text).join
 // Every character that only affects how text is laid out, such as a soft hyphen.
 pub fn format_chars() -> List<Char> { chars_with("Cf") }
 
+// Every character that can't be seen. Thousands are just reserved, and a few stand for those.
+pub fn unseen_chars() -> List<Char> {
+  chars_with("Default_Ignorable_Code_Point").filter(char => {
+    unicode.category(char) is not :unassigned or char is '\u{2065}' | '\u{fff0}' | '\u{e0fff}'
+  })
+}
+
+// One of each kind of them.
+pub table Unseen   | text: Str {
+  soft_hyphen      | "\u{ad}"
+  grapheme_joiner  | "\u{34f}"
+  vowel_separator  | "\u{180e}"
+  zero_width_space | "\u{200b}"
+  non_joiner       | "\u{200c}"
+  joiner           | "\u{200d}"
+  direction_mark   | "\u{200e}"
+  reserved         | "\u{2065}"
+  filler           | "\u{3164}"
+  selector         | "\u{fe0f}"
+  tag              | "\u{e0061}"
+}
+
 // Every character that's in one of Unicode's categories, or has one of its properties.
 pub fn chars_with(property: Str) -> List<Char> {
   var chars = List<Char>()
