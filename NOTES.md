@@ -18,6 +18,7 @@
 11. With 300,000 words and two million pairs, a single letter, alone or after one common word, gets a complete reply under the default limit, even if a fifth of the words begin with it. Such a file loads in seconds.
 12. A phrase with no capital in it gets the same reply as if the server didn't keep capitals.
 13. The capitals that I type never change what a suggestion costs, and a word that isn't corrected stays just as I typed it.
+14. A character that I can't see never gets my listed code altered, whether it's in the file or the phrase.
 
 ## Other rules
 - A number is anything between spaces that has a digit of any script, a fraction or a similar sign in it, so all of `3.5mm`, `xj-900` and `½in` is left alone. A number that's written in letters is an ordinary word, so `viii` may become `vii`, and `三百元` may become `五百元`. An operator who needs one kept can list it as a code.
@@ -33,8 +34,8 @@
 - Anything at all after the last word closes it, even a character that can't be seen. A `typing` of null is a bad request.
 - A stem's letters are those of its plain form, so an apostrophe, a hyphen or an accent that can't be joined to its letter counts as one. A capital `Σ` at the end of a word is a final `ς`, so `ΚΟΣ` doesn't begin `κοσμος`, though `κοσ` does.
 - If a phrase can be reached from several stems at the same cost, it gets the shortest `rest`.
-- A code matches whatever its case, even by Turkish rules, whatever spaces are around its punctuation, whichever hyphen or apostrophe it has, and despite characters that can't be seen, in the file or in the phrase. A word that's attached to one by a hyphen or an apostrophe is protected with it.
-- A code's letters and digits are counted as it's listed, so `Maße` has four and `MASSE` has five, though they match each other. A digit is any numeral, such as `²` or `½`. Any combining mark on a letter is its accent, so `KAYAX` isn't in `kayax́s`. A mark on anything else is a sign. A variation selector or a joiner counts for nothing in a code of five or more.
+- A code matches whatever its case, even by Turkish rules, whatever spaces are around its punctuation, whichever hyphen or apostrophe it has, and despite characters that can't be seen, in the file or in the phrase. A listed code is read as it looks, so `TO`, U+200B, `PP` is `TOPP`. In a phrase, a zero-width space or a joiner can also stand for a code's own space, or set a code off from other letters. A soft hyphen or a direction mark can't. A word that's attached to a code by a hyphen or an apostrophe is protected with it.
+- A code's letters and digits are counted as it's listed, so `Maße` has four and `MASSE` has five, though they match each other. A digit is any numeral, such as `²` or `½`. Any combining mark on a letter is its accent, so `KAYAX` isn't in `kayax́s`. A mark on anything else is a sign. An unseen character counts for nothing, even between a letter and its accent.
 - In the vocabulary, repeated words and pairs add up. An entry that isn't a word, such as `mp3`, is skipped, and so is a pair unless both its words are listed by themselves. The log says how many lines were skipped. Any other bad line, or a file with no words, stops the server from starting.
 - A line of the codes file stops the server from starting if it has more than 256 parts, which no phrase could hold as it's listed, or has a line break other than LF or CR LF inside it. A shorter line is one code, even if it has commas or tabs.
 - A count is from 1 to 10^18, and a work limit from 0 to 100,000,000.

@@ -1,76 +1,55 @@
 // The product codes that the operator has asked to protect.
+part proofs/codes
+
 import unicode
 import ./long_codes { LongCodes }
+import ./parts
 import ./words { Span }
 
-// A code is compared as a row of parts, so its case and the spaces between its parts don't matter.
-// `is_whole` has each code's first part, its first two, and so on, and says which are whole codes.
-// A long code is also in `long`, which finds it where its parts differ.
-pub type Codes { is_whole: Map<Text, Bool> = Map(), long: LongCodes }
+// A code is compared as a row, which has each of its parts' keys with a space after it. So its case
+// and the spaces between its parts don't matter. `is_whole` has the rows for each code's first
+// part, its first two, and so on, and says which are whole codes. A long code is also in `long`,
+// which finds it where its parts differ.
+pub type Codes { is_whole: Map<List<u8>, Bool> = Map(), long: LongCodes }
 
-// A part is a run of letters, or any other single character that isn't a space or for layout.
-fn find_parts(text: Str) -> List<Span> {
-  claim words.are_in_order(text, result) and every part in result { words.is_visible(text, part) }
-
-  var parts = List<Span>(), is_in_letters = false
-  spec var done = 0
-  for (at, char) in unicode.char_indices(text) {
-    end = at + char.utf8_size()
-    prove at == done and words.char_at(text, at) == char and text.is_boundary(end)
-    spec done = end
-    if words.is_hidden(char) { continue }
-    continues = is_in_letters and (words.is_letter(char) or words.is_mark(char))
-    if continues {
-      parts[parts.size - 1].end = end
-    } else if not (char.is_space() or words.is_format(char)) {
-      parts.push(Span { start: at, end })
-    }
-
-    is_in_letters = continues or words.is_letter(char)
-  }
-
-  parts
+// A listed code is read as it looks.
+fn row_of(line: Str) -> List<u8> {
+  code = words.without_unseen(line)
+  parts.find(code).flat_map(part => concat([parts.key(code, part), " "]))
 }
 
-fn part_key(text: Str, part: Span) -> Text { words.fold(text[part.start..part.end]) + " " }
-
-fn part_keys(text: Str) -> List<Text> {
-  claim result.size == find_parts(text).size
-
-  find_parts(text).map(part => part_key(text, part))
-}
-
-spec fn joined(keys: [Text]) -> [u8] { keys.flat_map(key => key.bytes) }
-
-// The map has the parts' keys run together, and marks them as a whole code if they have to be one.
-spec fn has_row(is_whole: Map<Text, Bool>, keys: [Text], must_be_whole: Bool) -> Bool {
-  any row, whole in is_whole { row.bytes == joined(keys) and (whole or not must_be_whole) }
+// The map has this row, and marks it as a whole code if it has to be one.
+spec fn has_row(is_whole: Map<List<u8>, Bool>, row: [u8], must_be_whole: Bool) -> Bool {
+  any kept, whole in is_whole { kept == row and (whole or not must_be_whole) }
 }
 
 // A search that goes a part at a time gets to the end of this code, and sees that it's whole.
-spec fn Codes.lists(self, keys: [Text]) -> Bool {
-  every size in 1..=keys.size { has_row(@is_whole, keys[..size], size == keys.size) }
+spec fn Codes.lists(self, row: [u8]) -> Bool {
+  every at in 0..row.size {
+    if row[at] == ' ' { has_row(@is_whole, row[..=at], at == row.size - 1) }
+  }
 }
 
-fn Codes.add(edit self, keys: [Text]) {
+fn Codes.add(edit self, row: [u8]) {
   // The code could fit in a phrase. That also limits the memory for its rows of parts.
-  proved require keys.size <= words.max_phrase_bytes
-  claim @lists(keys)
-  claim every other: List<Text> {
+  proved require row.count(byte => byte == ' ') <= words.max_phrase_bytes
+  claim @lists(row)
+  claim every other: List<u8> {
     if (old self).lists(other) { @lists(other) }
   }
 
-  var key = ""
-  for i, part in keys {
-    invariant key.bytes == joined(keys[..i])
-    invariant every size in 1..=i { has_row(@is_whole, keys[..size], size == keys.size) }
-    invariant every row, whole in (old self).is_whole {
-      @is_whole.get(row) is some(now) and (now or not whole)
+  for at, byte in row {
+    invariant every done in 0..at {
+      if row[done] == ' ' { has_row(@is_whole, row[..=done], done == row.size - 1) }
     }
 
-    key.add(part)
-    edit is_whole = @is_whole.get_or_insert(key, false)
-    if i == keys.size - 1 { is_whole = true }
+    invariant every kept, whole in (old self).is_whole {
+      @is_whole.get(kept) is some(now) and (now or not whole)
+    }
+
+    if byte != ' ' { continue }
+    edit is_whole = @is_whole.get_or_insert(row[..=at], false)
+    if at == row.size - 1 { is_whole = true }
   }
 }
 
@@ -88,19 +67,20 @@ fn is_line_break(char: Char) -> Bool { char is '\n'..='\r' | '\u{85}' | '\u{2028
 // taken for one, and none would be protected, so it fails where it can tell.
 pub fn parse(file: Str) -> Codes {
   claim if succeeds {
-    every line in file.lines() { result.lists(part_keys(line)) }
+    every line in file.lines() { result.lists(row_of(line)) }
   }
 
   claim if succeeds { identical(result.long, LongCodes(file.lines())) }
 
   var codes = Codes { long: LongCodes(file.lines()) }
   for index, line in file.lines() {
-    keys = part_keys(line)
-    if keys.size > words.max_phrase_bytes or unicode.trim(line).char_list().any(is_line_break) {
+    row = row_of(line)
+    if row.count(byte => byte == ' ') > words.max_phrase_bytes
+        or unicode.trim(line).char_list().any(is_line_break) {
       fail FileError { line_number: index + 1 }
     }
 
-    codes.add(keys)
+    codes.add(row)
   }
 
   codes
@@ -110,44 +90,89 @@ spec fn has_place(found: [Span], first: Span, last: Span) -> Bool {
   any span in found { span.start == first.start and span.end == last.end }
 }
 
-// Every listed code that begins at one of the first `count` parts is among those found.
-spec fn Codes.has_places(self, found: [Span], parts: [Span], keys: [Text], count: Int) -> Bool {
-  0 <= count <= parts.size == keys.size and every first in 0..count {
-    every last in first..parts.size {
-      if @lists(keys[first..=last]) { has_place(found, parts[first], parts[last]) }
+// A part of a phrase. If only unseen characters come before the next, the two may be read as one.
+data Typed { span: Span, key: Text, may_run_on: Bool }
+
+fn read_parts(text: Str) -> List<Typed> {
+  claim result.map(part => part.span) == parts.find(text)
+
+  spans = parts.find(text)
+  List.filled_by(spans.size, i => {
+    gap = text[spans[i].end..spans.get(i + 1)?.start else text.size]
+    may_run_on = not gap.is_empty() and gap.chars.all(words.is_unseen)
+    Typed { span: spans[i], key: parts.key(text, spans[i]), may_run_on }
+  })
+}
+
+// Adds a part to each row, and leaves out those that no code begins with.
+fn Codes.read_on(self, rows: [List<u8>], part: Typed) -> List<List<u8>> {
+  claim every row in rows { @is_carried(row + part.key.bytes, part, result) }
+
+  var longer = List<List<u8>>()
+  for i, row in rows {
+    invariant every done in rows[..i] { @is_carried(done + part.key.bytes, part, longer) }
+
+    closed = row + part.key.bytes + [' ']
+    if @is_whole.has(closed) { longer.push(closed) }
+    if part.may_run_on { longer.push(row + part.key.bytes) }
+  }
+
+  longer
+}
+
+// Returns the place of each code that these parts begin with.
+fn Codes.find_at_start(self, typed: [Typed]) -> List<Span> {
+  claim every span in result {
+    any part in typed {
+      span.start == typed[0].span.start and span.end == part.span.end
     }
   }
+
+  claim @has_places(result, typed, typed.size)
+
+  var found = List<Span>(), rows: List<List<u8>> = [[]]
+  for at, part in typed {
+    invariant @has_places(found, typed, at) and @has_leads(rows, typed, at)
+
+    if rows.is_empty() { break }
+    longer = @read_on(rows, part)
+    prove every chosen: List<Int> {
+      every last in at..typed.size {
+        if @is_code(reading(typed[..=last], chosen)) {
+          is_among(longer, reading(typed[..=at], chosen))
+        }
+      }
+    } by {
+      lead_is_kept(self, rows, longer, typed, chosen, at, last)
+    }
+
+    rows = longer
+    is_found = rows.any(row => @is_whole.get(row) == true)
+    prove every chosen: List<Int> {
+      if @is_code(reading(typed[..=at], chosen)) { is_found }
+    }
+
+    if is_found {
+      found.push(Span { start: typed[0].span.start, end: part.span.end })
+    }
+  }
+
+  found
 }
 
 // Returns every place where `text` has a code's own row of parts.
 fn Codes.find_by_parts(self, text: Str) -> List<Span> {
   claim every span in result { words.is_visible(text, span) }
-  claim @has_places(result, find_parts(text), part_keys(text), find_parts(text).size)
+  claim every first in 0..read_parts(text).size {
+    @has_places(result, read_parts(text)[first..], read_parts(text).size - first)
+  }
 
-  parts = find_parts(text)
-  keys = part_keys(text)
+  typed = read_parts(text)
   var found = List<Span>()
-  for first in 0..parts.size {
-    var key = ""
-    for last in first..parts.size {
-      invariant @has_places(found, parts, keys, first)
-      invariant every earlier in first..last {
-        if @lists(keys[first..=earlier]) { has_place(found, parts[first], parts[earlier]) }
-      }
+  for first in 0..typed.size {
+    invariant every done in 0..first { @has_places(found, typed[done..], typed.size - done) }
 
-      key.add(keys[last])
-      prove key.bytes == joined(keys[first..=last])
-
-      // Any longer code from here begins with these parts, so stopping at a miss loses none.
-      prove every later in last..parts.size {
-        if @lists(keys[first..=later]) { @is_whole.has(key) }
-      }
-
-      is_whole = @is_whole.get(key) else break
-      if is_whole {
-        found.push(Span { start: parts[first].start, end: parts[last].end })
-      }
-    }
+    found.append(@find_at_start(typed[first..]))
   }
 
   found
@@ -163,12 +188,20 @@ pub fn Codes.find(self, text: Str) -> List<Span> {
   @find_by_parts(text) + @long.find(text)
 }
 
-// Wherever a text has the same row of parts as a line of the file, that place is found. How a text
-// is cut into parts, and which parts count as the same, are only tested.
-pub proof fn no_code_is_missed(file: Str, line: Str, text: Str, first: Size, last: Size) {
+// Wherever a text can be read as the same row of parts as a line of the file, that place is found.
+// How a text is cut into parts, and which parts count as the same, are only tested.
+pub proof fn no_code_is_missed(
+  file: Str,
+  line: Str,
+  text: Str,
+  first: Size,
+  last: Size,
+  chosen: List<Int>,
+) {
   require file.lines().has(line)
-  require first <= last < part_keys(text).size, part_keys(text)[first..=last] == part_keys(line)
+  require first <= last < read_parts(text).size, not chosen.has(last - first)
+  require reading(read_parts(text)[first..=last], chosen) == row_of(line)
   claim if parse(file) returns codes and codes.find(text) returns found {
-    has_place(found, find_parts(text)[first], find_parts(text)[last])
+    has_place(found, read_parts(text)[first].span, read_parts(text)[last].span)
   }
 }

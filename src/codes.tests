@@ -62,7 +62,10 @@ test "a code is found whole, however it's typed and whatever is around it" (
 }
 
 test "any code is found where it's typed just as it's listed" (line: Text, before: Text) {
-  code = unicode.trim_where(as_line(line), char => char.is_space() or words.is_format(char))
+  code = unicode.trim_where(
+    as_line(line),
+    char => char.is_space() or words.is_format(char) or unicode.is_default_ignorable(char),
+  )
   if code.is_empty() { return }
   expect found(code, "{before} {code}").has(code)
 }
@@ -109,6 +112,9 @@ test "a code's words are all held, whatever unseen characters are in it and set 
 
 // Persian attaches an ending with the first of these, and Thai divides words with the second.
 expect found("ab", each("ab\u{200c}ها", "ab\u{200b}ดี")) == ["ab"]
+
+// An unseen character doesn't make a code of what wouldn't be one.
+expect found("abc", each("a b\u{200b}c", "a\u{200b} bc", "a\u{200d}bcd", "abc\u{fe0f}d")) == []
 
 // Unicode's ways of ending a line.
 table Ending   | text: Str {

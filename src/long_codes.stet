@@ -1,13 +1,14 @@
 // Codes that are long enough to be recognized by their letters and digits alone, however those are
 // spaced and whatever they're run together with.
 import unicode
+import ./parts
 import ./words { Span }
 
 // A code with fewer letters and digits than this would freeze too many ordinary words.
 const min_symbols = 5
 
 // A symbol is a digit, or a letter with its accents. `key` is where it is in its row's key, and
-// `place` is the digit, or the letter's whole word, in the text.
+// `place` is the digit, or the letter's whole run of letters, in the text.
 data Symbol { key: Span, place: Span }
 
 // A text's symbols with nothing between them, in the form in which codes are compared.
@@ -21,30 +22,9 @@ type Row { key: List<u8> = [], symbols: List<Symbol> = [] }
 
 fn begins_symbol(char: Char) -> Bool { words.is_letter(char) or words.is_numeral(char) }
 
-// Unicode files some characters that can't be seen under accents or letters.
-fn without_invisibles(text: Str) -> Text {
-  if text.bytes.is_ascii() { return text }
-  unicode.split_where(text, unicode.is_default_ignorable).join("")
-}
-
 // This counts before case is folded, which would make two letters of ß.
 fn count_symbols(code: Str) -> Size {
-  unicode.nfc(without_invisibles(code)).char_list().count(begins_symbol)
-}
-
-// Returns each word and each digit of a text, in order.
-fn find_places(text: Str) -> List<Span> {
-  claim every place in result { words.is_visible(text, place) }
-  claim every j, later in result {
-    every i in 0..j { result[i].end <= later.end }
-  }
-
-  var places = words.find(text)
-  for (at, char) in unicode.char_indices(text) {
-    if words.is_numeral(char) { places.push(Span { start: at, end: at + char.utf8_size() }) }
-  }
-
-  places.sorted_by(place => place.end)
+  unicode.nfc(words.without_unseen(code)).char_list().count(begins_symbol)
 }
 
 fn Row.add(edit self, folded: Str, place: Span) {
@@ -74,8 +54,8 @@ fn Row.of(text: Str) -> Row {
   claim every symbol in result.symbols { words.is_visible(text, symbol.place) }
 
   var row = Row {}
-  for place in find_places(text) {
-    row.add(words.fold(without_invisibles(text[place.start..place.end])), place)
+  for part in parts.find(text) {
+    if text[part.start..part.end].chars.any(begins_symbol) { row.add(parts.key(text, part), part) }
   }
 
   row
@@ -115,8 +95,8 @@ pub fn LongCodes.new(codes: [Str]) -> LongCodes {
 }
 
 // Returns spans that cover every place where `text` has a code's letters and digits, with the whole
-// of any word that the code begins or ends in. It looks up stretches of the text, so it takes
-// no longer for having more codes.
+// of any run of letters that the code begins or ends in. It looks up stretches of the text, so it
+// takes no longer for having more codes.
 pub fn LongCodes.find(self, text: Str) -> List<Span> {
   claim every span in result { words.is_visible(text, span) }
   claim @are_covered(result, Row.of(text), Row.of(text).symbols.size)

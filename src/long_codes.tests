@@ -9,8 +9,8 @@ expect found("KAYAX", "red k a.y+a–x shoes") == ["k a.y+a–x"]
 expect found("(SHOOS - 900)", "shoos900") == ["shoos900"]
 expect found("KAYAX", each("", "kaya", "kay o ax", "kay 2 ax", "kay ½ ax", "xayak")) == []
 
-// The words that a code begins and ends in are taken whole.
-expect found("KAYAX", "it's t-okay axe's head") == ["t-okay axe's"]
+// The runs of letters that a code begins and ends in are taken whole.
+expect found("KAYAX", "it's t-okay axe's head") == ["okay axe"]
 
 // Codes may overlap, and one may begin another.
 expect found("ababa", "a b a b a b a") == ["a b a b a", "a b a b a"]

@@ -8,6 +8,7 @@ fn free_words(text: Str) -> List<Text> {
 expect free_words("white kallax shelf 2x4cm") == ["white", "shelf"]
 expect free_words("rx pro and pro") == ["and", "pro"]
 expect free_words("kallax-shelf kallax's") == []
+expect free_words("it's t-okal laxe's head") == ["it's", "head"]
 
 test "words run on across spaces, but not across punctuation or a number" {
   phrase = Phrase("(a \t b, c 4 d)", codes.parse(""))

@@ -24,7 +24,7 @@ pub fn normalize(word: Str) -> Text {
 // code "Straße". Turkish pairs İ with i and I with ı, so all four count as one letter.
 pub fn fold(text: Str) -> Text {
   if text.bytes.is_ascii() { return text.lower_ascii() }
-  unicode.name_key(normalize(text)).replace("i\u{307}", "i").replace("ı", "i")
+  unicode.name_key(normalize(without_unseen(text))).replace("i\u{307}", "i").replace("ı", "i")
 }
 
 // Texts that differ only in their spacing, or in what `normalize` ignores, have the same gist.
@@ -57,12 +57,18 @@ pub fn is_letter(char: Char) -> Bool { unicode.is_letter(char) and char != '\u{2
 // Whether it only affects how text is laid out, as a soft hyphen or a byte order mark does.
 pub fn is_format(char: Char) -> Bool { unicode.category(char) is :format }
 
+// Unicode files some of these under marks or letters.
+pub fn is_unseen(char: Char) -> Bool { unicode.is_default_ignorable(char) }
+
+pub fn without_unseen(text: Str) -> Text {
+  if text.bytes.is_ascii() { return text }
+  unicode.split_where(text, is_unseen).join("")
+}
+
 // Whether it can't be seen and makes no difference to a word. The exceptions are the zero-width
 // space, and the joiners that are part of the spelling in Mongolian, Persian and other scripts.
 pub fn is_hidden(char: Char) -> Bool {
-  is_format(char)
-    and unicode.is_default_ignorable(char)
-    and char is not '\u{180e}' | '\u{200b}'..='\u{200d}'
+  is_format(char) and is_unseen(char) and char is not '\u{180e}' | '\u{200b}'..='\u{200d}'
 }
 
 pub fn is_mark(char: Char) -> Bool {

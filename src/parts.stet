@@ -1,0 +1,47 @@
+// Cuts a code or a phrase into the parts by which codes are recognized.
+import unicode
+import ./words { Span }
+
+// Whether this unseen character can set a code off from other letters, as a zero-width space or a
+// joiner does.
+fn divides(unseen: Char) -> Bool {
+  not (words.is_hidden(unseen) or words.is_mark(unseen) or words.is_letter(unseen))
+}
+
+// A Korean syllable may be written as several letters.
+fn show_as_one(first: Char, second: Char) -> Bool { unicode.grapheme_count("{first}{second}") == 1 }
+
+// A part is a run of letters, or any other single character that can be seen and isn't a space or
+// for layout. An unseen character may divide a run, but never takes an accent from its letter.
+pub fn find(text: Str) -> List<Span> {
+  claim words.are_in_order(text, result) and every part in result { words.is_visible(text, part) }
+
+  var parts = List<Span>(), last_in_run: Char? = none, is_divided = false
+  spec var done = 0
+  for (at, char) in unicode.char_indices(text) {
+    end = at + char.utf8_size()
+    prove at == done and words.char_at(text, at) == char and text.is_boundary(end)
+    spec done = end
+    if words.is_unseen(char) {
+      if divides(char) { is_divided = true }
+      continue
+    }
+
+    continues = last_in_run is some(last)
+      and (words.is_mark(char)
+        or (words.is_letter(char) and (not is_divided or show_as_one(last, char))))
+    if continues {
+      parts[parts.size - 1].end = end
+    } else if not (char.is_space() or words.is_format(char)) {
+      parts.push(Span { start: at, end })
+    }
+
+    last_in_run = if continues or words.is_letter(char) { char } else { none }
+    is_divided = false
+  }
+
+  parts
+}
+
+// The form in which a part is compared.
+pub fn key(text: Str, part: Span) -> Text { words.fold(text[part.start..part.end]) }
