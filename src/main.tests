@@ -211,3 +211,24 @@ test "the server doesn't start with codes that aren't on lines of their own" {
     },
   )
 }
+
+test "the server doesn't start if an option is given twice" {
+  (option, value) = each(
+    ("--protected", " more.txt"),
+    ("--protected", "=codes.txt"),
+    ("--vocabulary", " counts.txt"),
+    ("--listen", " 127.0.0.1:8091"),
+    ("--max-work", " 9"),
+  )
+  scenarios.run(
+    main,
+    autostart: false,
+    files: [("counts.txt", counts), ("codes.txt", "KAYAX\n"), ("more.txt", "TOPP\n")],
+    () => {
+      once = "--listen 127.0.0.1:8090 --vocabulary counts.txt --protected codes.txt --max-work 7"
+      ended = run_command("{once} {option}{value}")
+      expect ended.exit_code == 2 and ended.stdout.is_empty()
+      expect ended.stderr.lines()[0].contains(option)
+    },
+  )
+}
