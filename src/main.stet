@@ -118,7 +118,7 @@ fn Service.serve(self, socket: net.Socket) -> Bool {
 }
 
 fn main() -> u8 {
-  options = cli.read<Options>("spelling") catch e { return cli.report(e) }
+  options = cli.read<Options>("spelling", reject_repeats: true) catch e { return cli.report(e) }
   service = load(options) catch e {
     return match e {
       io.Error(reason) => io.report(2, "spelling: {reason}")
