@@ -293,6 +293,34 @@ expect corrections("STRASSE", 1, "straße 1") == ["STRAßE 600"]
 expect corrections("MASE", 3, "maße 9\nmasse 1") == ["MAßE 305", "MASSE 400"]
 expect corrections("KAPI", 3, "kapı 1") == ["KAPı 300"]
 
+const greek = "κοσμος 100\nκαι 1000\nσοφια 50\nπροσφορα 40\nτης 500\nπολης 30"
+
+// A capital sigma is either small one, but those are different letters.
+expect finishes("ΚΟΣ", 3, greek) == ["ΚΟΣ[ΜΟΣ] 174"]
+expect finishes("ΠΡΟΣ", 3, greek) == ["ΠΡΟΣ[ΦΟΡΑ] 213"]
+expect finishes("κος", 3, greek) == []
+expect corrections("ΤΗΣΠΟΛΗΣ", 3, greek) == ["ΤΗΣ ΠΟΛΗΣ 430"]
+expect corrections("ΚΟΣ ΜΟΣ", 3, greek) == ["ΚΟΣΜΟΣ 324"]
+expect corrections("ΚΟΣΜΣΟ", 3, greek) == ["ΚΟΣΜΟΣ 424"]
+expect corrections("κοσμοσ", 3, greek) == ["κοσμος 424"]
+expect corrections("ΚΟΣΜΟΣ", 3, greek) == []
+
+test "a word that's listed with each sigma has the pairs of both" {
+  listed = "ως 10\nωσ 10\nαβγ 1\nαβδ 1\nκαι 978\nως αβγ 10\nωσ αβδ 5"
+  expect corrections("ΩΣ ΑΒΧ", 3, listed) == ["ΩΣ ΑΒΓ 500", "ΩΣ ΑΒΔ 530"]
+  expect corrections(each("ΩΣ", "ΩΣ ΑΒΓ", "ΩΣ ΑΒΔ"), 3, listed) == []
+}
+
+const turkish = "kedi 10\nince 10\nkapı 10"
+
+// A dotted capital I is a plain i, in the phrase and the vocabulary.
+expect corrections(each("KEDİ", "İNCE", "İnce", "i\u{307}nce"), 3, turkish) == []
+expect corrections("KAPI", 3, turkish) == ["KAPı 348"]
+expect finishes("İN", 3, turkish) == ["IN[CE] 98"]
+expect ask_typing("İN", 3, turkish)[0].edits == [suggestion.Edit { start: 0, end: 3, text: "INCE" }]
+expect corrections(each("İzmir", "İZMİR", "izmir"), 3, "İzmir 10") == []
+expect corrections("izmr", 3, "İzmir 10") == ["izmir 300"]
+
 // Asks with the sample vocabulary and just this code.
 fn with_code(code: Str, typed: Str) -> List<Text> {
   answer = Speller(vocabulary.parse(sample_counts), codes.parse(code)).suggest(typed, 3, 500_000)
