@@ -22,7 +22,23 @@ data World {
 data Place { letter: Char, owner: Int }
 
 // `words` leaves out case and spacing, which don't make a suggestion a different one.
-data Reading { cost: Int = 0, text: Text = "", words: Text = "", last: Text = "", rest: Text = "" }
+data Reading {
+  cost: Int = 0,
+  text: Text = "",
+  words: Text = "",
+  last: Text = "",
+  rest: Text = "",
+  is_as_typed: Bool = true,
+}
+
+// A capital sigma stays, since `distance` takes it for either small one.
+fn letters_of(typed: Str) -> List<Char> {
+  typed.char_list().map(letter => match letter {
+    'Σ' => 'Σ'
+    'İ' => 'i'
+    else => unicode.lower_char(letter)
+  })
+}
 
 fn cost_of(part: Int, whole: Int) -> Int {
   (100.0 * (F64(whole) / F64(part)).log10()).round().to_int() else panic("counts are positive")
@@ -40,13 +56,14 @@ fn World.word_cost(self, before: Text, word: Text) -> Int {
   min(cost_of(count, total), cost_of(together, max(@counts[before], followers)))
 }
 
-fn World.then(self, so_far: Reading, shown: Str, gap: Str, change_cost: Int) -> Reading {
-  word = unicode.lower(shown)
+fn World.then(self, so_far: Reading, word: Str, shown: Str, gap: Str, change_cost: Int) -> Reading {
+  lowered = unicode.lower(shown.replace("İ", "i"))
   Reading {
     cost: so_far.cost + change_cost + @word_cost(so_far.last, word),
     text: "{so_far.text}{shown}{gap}",
-    words: "{so_far.words}{word}{if gap.is_blank() { " " } else { "|" }}",
+    words: "{so_far.words}{lowered}{if gap.is_blank() { " " } else { "|" }}",
     last: if gap.is_blank() { word } else { "" },
+    is_as_typed: so_far.is_as_typed and change_cost == 0,
   }
 }
 
@@ -56,15 +73,15 @@ fn World.dress(self, word: Str, owner: Int, is_mid_word: Bool) -> List<Text> {
   is_all_capitals = typed.count(letter => unicode.is_upper(letter)) >= 2
     and not typed.any(letter => unicode.is_lower(letter))
   is_leading = unicode.is_upper(typed[0]) and not is_mid_word
-  var letters = word.char_list().map(letter => "{letter}")
+  small = word.char_list().map(letter => "{letter}")
+  var letters = small
   for at in 0..letters.size {
     capital = unicode.upper(letters[at])
-    if (is_all_capitals or (is_leading and at == 0)) and unicode.lower(capital) == letters[at] {
-      letters[at] = capital
-    }
+    reads_back = capital == "Σ" or unicode.lower(capital) == letters[at]
+    if (is_all_capitals or (is_leading and at == 0)) and reads_back { letters[at] = capital }
   }
 
-  letters
+  if unicode.lower(letters.join("")) == word { letters } else { small }
 }
 
 // Returns a reading for each word that the stem could be the beginning of.
@@ -84,7 +101,7 @@ fn World.finishes(
     if typos > allowed { return none }
     shown = @dress(word, stem[0].owner, is_mid_word)
     rest = shown[size..].join("")
-    Reading { ..@then(so_far, shown.join(""), "", 50 + 300 * typos + 200 * spaces), rest }
+    Reading { ..@then(so_far, word, shown.join(""), "", 50 + 300 * typos + 200 * spaces), rest }
   })
 }
 
@@ -101,7 +118,10 @@ fn World.readings(self, so_far: Reading, left: [Place], is_mid_word: Bool) -> Li
     gap: Text = if splits { " " } else { @typed[owner].gap }
     is_whole = not is_mid_word and not splits and owner == first.owner
     has_lone_end = [first.owner, owner].any(end => stretch.count(place => place.owner == end) == 1)
-    is_known = @counts.has(unicode.lower(@typed[owner].word))
+    letters = stretch.map(place => place.letter)
+    var meanings =
+      @counts.keys().filter(word => is_whole and distance(letters, word.char_list()) == 0)
+    is_known = not meanings.is_empty()
     allowed = if is_whole {
       Int(size >= 3) + Int(size >= 6 and not is_known)
     } else {
@@ -109,7 +129,10 @@ fn World.readings(self, so_far: Reading, left: [Place], is_mid_word: Bool) -> Li
     }
 
     if is_whole {
-      all.append(@readings(@then(so_far, @typed[owner].word, gap, 0), left[size..], false))
+      if not is_known { meanings.push(@typed[owner].word) }
+      for word in meanings {
+        all.append(@readings(@then(so_far, word, @typed[owner].word, gap, 0), left[size..], false))
+      }
     }
 
     if @is_typing and size == left.size and gap.is_empty() and (size > 1 or is_whole) {
@@ -120,11 +143,11 @@ fn World.readings(self, so_far: Reading, left: [Place], is_mid_word: Bool) -> Li
     }
 
     for word, _ in @counts {
-      typos = distance(stretch.map(place => place.letter), word.char_list())
+      typos = distance(letters, word.char_list())
       if typos > allowed or (is_whole and typos == 0) { continue }
       change_cost = 300 * typos + 200 * (owner - first.owner + Int(splits))
       shown = @dress(word, first.owner, is_mid_word).join("")
-      all.append(@readings(@then(so_far, shown, gap, change_cost), left[size..], splits))
+      all.append(@readings(@then(so_far, word, shown, gap, change_cost), left[size..], splits))
     }
   }
 
@@ -132,14 +155,14 @@ fn World.readings(self, so_far: Reading, left: [Place], is_mid_word: Bool) -> Li
 }
 
 fn World.best_readings(self, limit: Int) -> List<Reading> {
-  var places = List<Place>(), as_typed = Reading {}
+  var places = List<Place>()
   for owner, typed in @typed {
-    for letter in unicode.lower(typed.word).chars { places.push(Place { letter, owner }) }
-    as_typed = @then(as_typed, typed.word, typed.gap, 0)
+    for letter in letters_of(typed.word) { places.push(Place { letter, owner }) }
   }
 
   all = @readings(Reading {}, places, false)
     .sorted_by(reading => (reading.cost, reading.text[..], reading.rest.size))
+  as_typed = all.first_where(reading => reading.is_as_typed) else panic("it can be left alone")
   var seen = Set<Text>(), found = List<Reading>()
   for reading in all {
     is_worth_it = reading.cost < as_typed.cost and reading.cost <= all[0].cost + 400
@@ -295,8 +318,8 @@ fn respell(word: Str, alphabet: [Char]) -> Text {
 }
 
 // A world in other letters, whose phrase has no capitals. Half of them have many ties.
-fn World.respelled(self, seed: u32) -> World {
-  alphabet = ["яёа", "ßàɐ", "ÿāb"][Int(seed % 3)].char_list()
+fn World.respelled(self, seed: u32, alphabets: Str = "яёа ßàɐ ÿāb") -> World {
+  alphabet = alphabets.words().list()[Int(seed % 3)].char_list()
   is_level = seed % 2 == 0
   World {
     counts: Map.of_pairs(
@@ -348,6 +371,18 @@ test "the speller agrees with the model on capitals, for any limit" (seed: u32) 
   world = each(make_world(seed), make_typing_world(seed), make_crowded_world(seed))
     .respelled(seed)
     .with_capitals(seed)
+  compare_at_each_limit(world)
+}
+
+test "the speller agrees with the model on sigmas and dotted capitals" (seed: u32) {
+  var world = each(make_world(seed), make_typing_world(seed), make_crowded_world(seed))
+    .respelled(seed, "σςα ασς iςσ")
+    .with_capitals(seed)
+  for edit typed in world.typed { typed.word = typed.word.replace("I", "İ") }
+  compare_at_each_limit(world)
+}
+
+fn compare_at_each_limit(world: World) {
   speller = speller_for(world.lines())
   expected = world.best_readings(5).map(best => (best.cost, copy best.text, copy best.rest))
   for limit in 1..=5 {

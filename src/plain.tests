@@ -1,15 +1,20 @@
 // Slow and obvious versions, for tests to compare the real code with.
 import unicode
 
-// The fewest wrong, missing, extra and swapped letters between two words, where no letter is
-// changed twice.
+// A typed capital sigma is either small one.
+fn is_same(typed: Char, listed: Char) -> Bool {
+  typed == listed or (typed == 'Σ' and unicode.upper_char(listed) == 'Σ')
+}
+
+// The fewest wrong, missing, extra and swapped letters between a typed word and a listed one, where
+// no letter is changed twice.
 pub fn distance(a: [Char], b: [Char]) -> Int {
   var grid = List.filled_by(a.size + 1, i => List.filled_by(b.size + 1, j => i + j))
   for i in 1..=a.size {
     for j in 1..=b.size {
       var best = min(grid[i - 1][j], grid[i][j - 1]) + 1
-      best = min(best, grid[i - 1][j - 1] + Int(a[i - 1] != b[j - 1]))
-      if i > 1 and j > 1 and a[i - 1] == b[j - 2] and a[i - 2] == b[j - 1] {
+      best = min(best, grid[i - 1][j - 1] + Int(not is_same(a[i - 1], b[j - 1])))
+      if i > 1 and j > 1 and is_same(a[i - 1], b[j - 2]) and is_same(a[i - 2], b[j - 1]) {
         best = min(best, grid[i - 2][j - 2] + 1)
       }
 

@@ -66,3 +66,15 @@ test "texts that look alike have the same words" (pieces: List<Piece>) {
   expect words_in(fancy).map(word => normalize(word))
     == words_in(pieces.map(piece => copy piece.plain).join(""))
 }
+
+test "a dot on an i is left out, however it's encoded and whatever other mark is there" {
+  for mark in plain.chars_with("Mn").filter(char => char != '\u{307}') {
+    for dotted in ["İ{mark}", "I\u{307}{mark}", "i\u{307}{mark}"] {
+      expect normalize(dotted) == normalize("i{mark}")
+      expect normalize(unicode.nfc(dotted)) == normalize("i{mark}")
+    }
+  }
+}
+
+// Any other dot is an accent.
+expect normalize("ŻIĖÍ\u{307}") == "żiėí\u{307}"
