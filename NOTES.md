@@ -25,7 +25,7 @@
 - The best so far means the best phrases that have been ranked. Ranking is done at intervals that grow with `limit`, so a cut-short request for five phrases can get a worse first one than a request for one.
 - The phrase as typed is not a suggestion, so a good phrase gets an empty list.
 - Anyone who can reach the port may ask, so it has to stay on a private network.
-- Words use Unicode's default lower case. So `STRASSE` is offered `STRAßE`, Turkish `ISPARTA` is offered `ıSPARTA`, and a listed `İstanbul` comes back with its dot as a separate character.
+- But for `Σ` and `İ`, words use Unicode's default lower case. So `STRASSE` is offered `STRAßE`, and Turkish `ISPARTA` is offered `ıSPARTA`. An `i` loses a U+0307 even if it also has a mark below it.
 - A new word follows the capitals of the typed word that it begins in, and ties go by the bytes that are sent. A letter stays small if its capital would read back as something else, as with `ß`, `ı`, `µ` and `ﬁ`. A word stays in lower case if a `Σ` in it would read back as the other sigma, as with a listed `οδοσ`.
 - A title-case letter such as `ǅ` counts as a capital, and is the one that begins a word. A letter that has no case is neither a capital nor a small letter.
 - A word is never offered as a finish if it has more than 2,000 bytes, either in lower case or with the capitals that it would be sent in.

@@ -9,7 +9,7 @@ pub data Span { start: Size, end: Size } where start <= end
 pub fn Span.overlaps(self, other: Span) -> Bool { @start < other.end and other.start < @end }
 
 // The form in which words are compared and suggested: lower case, with each accent joined to its
-// letter, plain apostrophes and hyphens, and nothing hidden.
+// letter, a plain i, plain apostrophes and hyphens, and nothing hidden.
 pub fn normalize(word: Str) -> Text {
   if word.bytes.is_ascii() { return word.lower_ascii() }
   var plain = ""
@@ -17,7 +17,24 @@ pub fn normalize(word: Str) -> Text {
     if not is_hidden(char) { plain.push_char(plain_form(char)) }
   }
 
-  unicode.nfc(unicode.lower(plain))
+  unicode.nfc(with_plain_i(unicode.lower(plain)))
+}
+
+const dot_above = "\u{307}"
+
+// The default lower case of İ is an i with a second dot.
+fn with_plain_i(take lowered: Text) -> Text {
+  if not lowered.contains(dot_above) { return lowered }
+  var plain = "", is_on_i = false
+  for char in unicode.nfd(lowered).chars {
+    if is_on_i and "{char}" == dot_above { continue }
+    plain.push_char(char)
+
+    // Unicode sorts a mark that's under the letter ahead of the dot.
+    is_on_i = char == 'i' or (is_on_i and unicode.nfd("{dot_above}{char}").ends_with(dot_above))
+  }
+
+  plain
 }
 
 // The form in which codes are compared. name_key folds case fully, so that "STRASSE" matches the
