@@ -2,7 +2,6 @@
 
 ## Open questions about the spec
 - Should `straße` in capitals be `STRASSE`, and Turkish `kapı` be `KAPI`? Those are Unicode's default capitals, but they read back as `strasse` and `kapi`, which are other words, so they'd break rule 1, and `STRASSE` would be offered to someone who had typed just that. For now rule 1 wins, and such a letter stays small: `STRAßE` and `KAPı`.
-- Should a capital `Σ` match both `σ` and `ς`? Costs were to stay as they are, so for now rule 13 compares a phrase with its default lower case. `ΠΡΟΣ` costs what `προς` does, which as the beginning of `προσωπο` is a typo more than `προσ`.
 
 ## Rules that must always hold
 1. Every word that a suggestion brings in is in the vocabulary.
@@ -17,7 +16,7 @@
 10. A request without `typing`, or with it false, gets the same reply as if the server couldn't finish words.
 11. With 300,000 words and two million pairs, a single letter, alone or after one common word, gets a complete reply under the default limit, even if a fifth of the words begin with it. Such a file loads in seconds.
 12. A phrase with no capital in it gets the same reply as if the server didn't keep capitals.
-13. The capitals that I type never change what a suggestion costs, and a word that isn't corrected stays just as I typed it.
+13. The capitals that I type never change what a suggestion costs, except that `Σ` is either small sigma and `I` is never `ı`. A word that isn't corrected stays just as I typed it.
 14. A character that I can't see never gets my listed code altered, whether it's in the file or the phrase.
 
 ## Other rules
@@ -26,13 +25,14 @@
 - The phrase as typed is not a suggestion, so a good phrase gets an empty list.
 - Anyone who can reach the port may ask, so it has to stay on a private network.
 - But for `Σ` and `İ`, words use Unicode's default lower case. So `STRASSE` is offered `STRAßE`, and Turkish `ISPARTA` is offered `ıSPARTA`. An `i` loses a U+0307 even if it also has a mark below it.
-- A new word follows the capitals of the typed word that it begins in, and ties go by the bytes that are sent. A letter stays small if its capital would read back as something else, as with `ß`, `ı`, `µ` and `ﬁ`. A word stays in lower case if a `Σ` in it would read back as the other sigma, as with a listed `οδοσ`.
+- A new word follows the capitals of the typed word that it begins in, and ties go by the bytes that are sent. A letter stays small if its capital would read back as something else, as with `ß`, `ı`, `µ` and `ﬁ`. A word stays in lower case if the default lower case of its capitals would have the other sigma, as with a listed `οδοσ`.
 - A title-case letter such as `ǅ` counts as a capital, and is the one that begins a word. A letter that has no case is neither a capital nor a small letter.
 - A word is never offered as a finish if it has more than 2,000 bytes, either in lower case or with the capitals that it would be sent in.
 - Words are compared in lower case, and without regard to how an accent is encoded, to which apostrophe (`'` `’` `‘` `ʼ`) or hyphen is used, or to hidden characters such as a soft hyphen. A corrected word comes back in that plain form, but for its capitals, and the rest of the phrase stays as it was typed.
 - An edit replaces whole typed words, so a mark covers whole words too. A layout character, such as a soft hyphen, doesn't end a word, but a zero-width space does.
 - Anything at all after the last word closes it, even a character that can't be seen. A `typing` of null is a bad request.
-- A stem's letters are those of its plain form, so an apostrophe, a hyphen or an accent that can't be joined to its letter counts as one. A capital `Σ` at the end of a word is a final `ς`, so `ΚΟΣ` doesn't begin `κοσμος`, though `κοσ` does.
+- A stem's letters are those of its plain form, so an apostrophe, a hyphen or an accent that can't be joined to its letter counts as one.
+- A typed word whose `Σ` makes it several listed words is read as whichever makes each phrase cheapest, with that one's pairs on both sides. Their counts don't add up.
 - If a phrase can be reached from several stems at the same cost, it gets the shortest `rest`.
 - A code matches whatever its case, even by Turkish rules, whatever spaces are around its punctuation, whichever hyphen or apostrophe it has, and despite characters that can't be seen, in the file or in the phrase. A listed code is read as it looks, so `TO`, U+200B, `PP` is `TOPP`. In a phrase, a zero-width space or a joiner can also stand for a code's own space, or set a code off from other letters. A soft hyphen or a direction mark can't. A word that's attached to a code by a hyphen or an apostrophe is protected with it.
 - A code's letters and digits are counted as it's listed, so `Maße` has four and `MASSE` has five, though they match each other. A digit is any numeral, such as `²` or `½`. Any combining mark on a letter is its accent, so `KAYAX` isn't in `kayax́s`. A mark on anything else is a sign. An unseen character counts for nothing, even between a letter and its accent.

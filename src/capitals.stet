@@ -65,7 +65,7 @@ fn Style.apply(self, plain: Str) -> Text {
 pub data Written { text: Text, rest_size: Size }
 
 // Writes a vocabulary word, whose last `rest_size` bytes haven't been typed. What's written is
-// always that word, so it stays in lower case if a "Σ" would read back as the other sigma.
+// always that word, so it stays in lower case if a "Σ" would be lowered to the other sigma.
 pub fn Style.write(self, word: Str, rest_size: Size = 0) -> Written {
   claim result.text == word or words.normalize(result.text) == word
   claim if not word.has(' ') { not result.text.has(' ') }

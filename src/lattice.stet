@@ -29,7 +29,7 @@ pub type Lattice {
   pub readonly phrase: Phrase,
   pub readonly letters: List<Char> = [],
   pub readonly owners: List<Size> = [],         // for each letter, the index of its typed word
-  pub readonly as_typed: List<Piece> = [],      // one for each typed word
+  pub readonly as_typed: List<Piece> = [],      // each typed word, in its first meaning
   pub readonly pieces: List<List<Piece>> = [],  // by where they start
   runs_on: List<Bool> = [],                     // for each typed word
   styles: List<Style> = [],                     // for each typed word
@@ -166,7 +166,7 @@ pub fn Lattice.new(take phrase: Phrase, known: Vocabulary) -> Lattice {
       every piece in found { piece.rest_size == 0 }
     }
 
-    spelling = words.normalize(lattice.phrase.word(index))
+    spelling = words.typed_form(lattice.phrase.word(index))
     start = lattice.letters.size
     lattice.letters.append(spelling.char_list())
     end = lattice.letters.size
@@ -175,12 +175,16 @@ pub fn Lattice.new(take phrase: Phrase, known: Vocabulary) -> Lattice {
     lattice.runs_on.push(lattice.phrase.runs_on_after(index))
     lattice.styles.push(Style.of(lattice.phrase.word(index)))
 
-    word = known.ids.get(spelling)
+    meanings = known.meanings(spelling)
+    word = meanings.first()
     cost = if word is none { unknown_word_cost(known, end - start) } else { 0 }
     piece = Piece { start, end, word, cost, is_as_typed: true }
     lattice.as_typed.push(piece)
     lattice.pieces[start].push(piece)
-    if word is some(id) { lattice.seen.add((start, end, id)) }
+    for id in meanings {
+      lattice.seen.add((start, end, id))
+      if id != word { lattice.pieces[start].push(Piece { ..piece, word: id }) }
+    }
   }
 
   lattice

@@ -35,10 +35,10 @@ pub fn Phrase.new(text: Str, protected_codes: Codes, is_typing: Bool = false) ->
 
 pub fn Phrase.word(self, index: Int) -> Str { @text[@words[index].start..@words[index].end] }
 
-// The letters of the first `count` words in one row, in their plain form.
+// The letters of the first `count` words in one row, in their typed form.
 pub spec fn Phrase.letters(self, count: Int) -> [Char] {
   if not (0 < count <= @words.size) { return [] }
-  @letters(count - 1) + words.normalize(@word(count - 1)).chars.remaining()
+  @letters(count - 1) + words.typed_form(@word(count - 1)).chars.remaining()
 }
 
 // Where a word begins. One past the last begins at the end of the text.

@@ -280,17 +280,34 @@ fn Path.candidate(self, lattice: Lattice, known: Vocabulary) -> Candidate {
   Candidate { cost: @cost, edits: @edits(lattice, known), text: @text, rest_size }
 }
 
-fn cost_as_typed(lattice: Lattice, known: Vocabulary) -> Int {
-  claim piece_cost.calls.size <= lattice.letters.size
+// One way of reading the typed words so far: the word that the next can pair with, and its cost.
+data Reading { before: WordId?, cost: Int }
+
+// A word that has several meanings is taken in whichever makes the phrase cheapest.
+fn cost_as_typed(lattice: Lattice, known: Vocabulary, edit work: Budget) -> Int {
+  // One price for each word has been paid for by `find_forks`.
+  claim piece_cost.calls.size <= lattice.letters.size + work.spent_since(old work)
 
   prove every at in 0..lattice.owners.size { lattice.owners[at] <= at }
-  var cost = 0, before: WordId? = none
-  for piece in lattice.as_typed {
-    cost += piece_cost(known, before, piece)
-    before = lattice.context_after(piece)
+  var readings: List<Reading> = [Reading { before: none, cost: 0 }]
+  for index, typed in lattice.as_typed {
+    invariant piece_cost.calls.size <= index + work.spent_since(old work)
+
+    meanings = lattice.pieces[typed.start].filter(piece => piece.is_as_typed)
+    var longer = List<Reading>()
+    for i, piece in meanings {
+      invariant piece_cost.calls.size <= index + Int(i > 0) + work.spent_since(old work)
+
+      work.spend(readings.size - Int(i == 0))
+      cost = readings.map(so_far => so_far.cost + piece_cost(known, so_far.before, piece)).min()
+        else panic("each typed word can be kept")
+      longer.push(Reading { before: lattice.context_after(piece), cost })
+    }
+
+    readings = longer
   }
 
-  cost
+  readings.map(reading => reading.cost).min() else panic("each typed word can be kept")
 }
 
 spec fn Candidate.is_allowed(self, typed: Phrase, known: Vocabulary) -> Bool {
@@ -357,9 +374,10 @@ pub fn rank(
 
   forks = find_forks(lattice, known, edit work)
   best = forks[0].cheapest else panic("the phrase as typed leads to the end")
-  ceiling = min(best + max_gap, cost_as_typed(lattice, known) - 1)
+  ceiling = min(best + max_gap, cost_as_typed(lattice, known, edit work) - 1)
 
-  var queue = Heap<Path>(), visited = Set<(Size, Text)>()
+  // Paths with the same text can end in different meanings of a word, each with its own pairs.
+  var queue = Heap<Path>(), visited = Set<(Size, WordId?, Text)>()
   if best <= ceiling { queue.push(Path { total: best }, is_before) }
   while candidates.size < limit and queue.pop(is_before) is some(path) {
     invariant steps_owed() <= work.spent_since(old work)
@@ -368,7 +386,7 @@ pub fn rank(
     invariant every waiting in queue.items() { waiting.follows(candidates) }
     invariant are_in_order(candidates) and are_distinct(candidates)
     invariant every found in candidates {
-      visited.has((lattice.letters.size, words.gist(found.text)))
+      visited.has((lattice.letters.size, none, words.gist(found.text)))
     }
 
     invariant are_allowed(candidates, lattice.phrase, known)
@@ -379,7 +397,7 @@ pub fn rank(
     before = path.context(lattice)
     choices = path.choices(before, forks, lattice)
     work.spend(path_steps + path.pieces.size + choices.size)
-    if not visited.add((at, path.gist())) { continue }
+    if not visited.add((at, before, path.gist())) { continue }
     if at == lattice.letters.size { candidates.push(path.candidate(lattice, known)) }
 
     prove path.follows(candidates)

@@ -1,16 +1,23 @@
 // A stem is the letters at the very end of a phrase, read as the beginning of a word.
 import unicode
+import ./words { is_spelling, spells, stands_for }
 
-// `a` is `b` but for its first letter, which is wrong, missing, extra or swapped with the next.
+// `a` spells `b` but for its first letter, which is wrong, missing, extra or swapped with the next.
 spec fn begins_with_typo(a: [Char], b: [Char]) -> Bool {
-  (a.size > 0 and b.size > 0 and a[1..] == b[1..])
-    or (b.size > 0 and a == b[1..])
-    or (a.size > 0 and a[1..] == b)
-    or (a.size > 1 and b.size > 1 and a[0] == b[1] and a[1] == b[0] and a[2..] == b[2..])
+  (a.size > 0 and b.size > 0 and is_spelling(a[1..], b[1..]))
+    or (b.size > 0 and is_spelling(a, b[1..]))
+    or (a.size > 0 and is_spelling(a[1..], b))
+    or (a.size > 1
+      and b.size > 1
+      and stands_for(a[0], b[1])
+      and stands_for(a[1], b[0])
+      and is_spelling(a[2..], b[2..]))
 }
 
 spec fn has_one_typo(a: [Char], b: [Char]) -> Bool {
-  any at in 0..=min(a.size, b.size) { a[..at] == b[..at] and begins_with_typo(a[at..], b[at..]) }
+  any at in 0..=min(a.size, b.size) {
+    is_spelling(a[..at], b[..at]) and begins_with_typo(a[at..], b[at..])
+  }
 }
 
 // The word's last `size` bytes are one whole letter or more, and what comes before them is the
@@ -18,28 +25,28 @@ spec fn has_one_typo(a: [Char], b: [Char]) -> Bool {
 pub spec fn is_rest(stem: [Char], word: Str, size: Int) -> Bool {
   if not (0 < size <= word.size and word.is_boundary(word.size - size)) { return false }
   beginning = word[..word.size - size].chars.remaining()
-  stem == beginning or (stem.size >= 4 and has_one_typo(stem, beginning))
+  is_spelling(stem, beginning) or (stem.size >= 4 and has_one_typo(stem, beginning))
 }
 
-// Whether the two are the same, or differ by one wrong, missing or extra letter or one swap.
+// Whether `a` spells `b`, but for at most one wrong, missing or extra letter or one swap.
 fn are_near(a: [Char], b: [Char]) -> Bool {
-  claim if result { a == b or has_one_typo(a, b) }
+  claim if result { is_spelling(a, b) or has_one_typo(a, b) }
 
   var at = 0
-  while at < a.size and at < b.size and a[at] == b[at] {
-    invariant a[..at] == b[..at]
+  while at < a.size and at < b.size and stands_for(a[at], b[at]) {
+    invariant is_spelling(a[..at], b[..at])
 
     at += 1
   }
 
   if at == a.size or at == b.size { return (a.size - b.size).abs() <= 1 }
-  a[at + 1..] == b[at + 1..]
-    or a[at..] == b[at + 1..]
-    or a[at + 1..] == b[at..]
+  spells(a[at + 1..], b[at + 1..])
+    or spells(a[at..], b[at + 1..])
+    or spells(a[at + 1..], b[at..])
     or (at + 2 <= a.size == b.size
-      and a[at] == b[at + 1]
-      and a[at + 1] == b[at]
-      and a[at + 2..] == b[at + 2..])
+      and stands_for(a[at], b[at + 1])
+      and stands_for(a[at + 1], b[at])
+      and spells(a[at + 2..], b[at + 2..]))
 }
 
 // Returns how many bytes of `word` follow the longest beginning that fits the stem and isn't the
@@ -52,7 +59,9 @@ pub fn rest_size(stem: [Char], word: Str, has_typo: Bool) -> Size? {
     if count > stem.size + 1 { break }
     if count + 1 >= stem.size {
       beginning = word[..at].char_list()
-      if stem == beginning or (has_typo and are_near(stem, beginning)) { rest = word.size - at }
+      if spells(stem, beginning) or (has_typo and are_near(stem, beginning)) {
+        rest = word.size - at
+      }
     }
 
     count += 1

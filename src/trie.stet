@@ -1,6 +1,7 @@
 // Finds the vocabulary's words that are within a few typos of some letters, or that begin so.
 import ./budget { Budget }
 import ./vocabulary { Vocabulary, WordId, WordRange }
+import ./words
 
 // A node's children lie side by side, in the order of their letters. The root comes first.
 data Node { letter: Char, word: WordId? = none, first_child: Size = 0, child_count: Size = 0 }
@@ -44,10 +45,15 @@ fn Trie.children(self, node: Node) -> [Node] {
   @nodes[node.first_child..node.first_child + node.child_count]
 }
 
-fn Trie.child(self, node: Node, letter: Char) -> Node? {
+// Returns the children that a typed letter stands for. The two small sigmas are neighbors.
+fn Trie.children_for(self, node: Node, typed: Char) -> [Node] {
+  claim result.size <= 2
+
   children = @children(node)
-  found = try children.get(children.partition_point(child => child.letter < letter))
-  if found.letter == letter { found } else { none }
+  lowest: Char = if typed == 'Σ' { 'ς' } else { typed }
+  first = children.partition_point(child => child.letter < lowest)
+  near = children[first..].first_items(if typed == 'Σ' { 2 } else { 1 })
+  near[..near.count(child => words.stands_for(typed, child.letter))]
 }
 
 // A word that the first `size` letters could have been meant as.
@@ -76,8 +82,8 @@ fn Trie.walk(
 
   claim Trie.walk.calls.size + Int(succeeds) <= work.spent_since(old work)
 
-  // A step pays for one visit, which searches for three children at most.
-  claim Trie.child.calls.size <= 3 * work.spent_since(old work)
+  // A step pays for one visit, which searches among children four times at most.
+  claim Trie.children_for.calls.size <= 4 * work.spent_since(old work)
   claim terminates
   decreases letters.size - at + typos
 
@@ -85,18 +91,23 @@ fn Trie.walk(
   if at > 0 and node.word is some(word) { found.words.add(Match { word, size: at }) }
   has_more = at < letters.size
   if not has_more and node.child_count > 0 { found.ends.push(node) }
-  if has_more and @child(node, letters[at]) is some(child) {
-    @walk(child, letters, at + 1, typos, edit found, edit work)
+  if has_more {
+    for child in @children_for(node, letters[at]) {
+      invariant Trie.walk.calls.size < work.spent_since(old work)
+      invariant Trie.children_for.calls.size + 3 <= 4 * work.spent_since(old work)
+
+      @walk(child, letters, at + 1, typos, edit found, edit work)
+    }
   }
 
   if typos == 0 { return }
   for child in @children(node) {
     invariant Trie.walk.calls.size < work.spent_since(old work)
-    invariant Trie.child.calls.size + 2 <= 3 * work.spent_since(old work)
+    invariant Trie.children_for.calls.size + 3 <= 4 * work.spent_since(old work)
 
     // The child's letter was left out, or a wrong one was typed for it.
     @walk(child, letters, at, typos - 1, edit found, edit work)
-    if has_more and child.letter != letters[at] {
+    if has_more and not words.stands_for(letters[at], child.letter) {
       @walk(child, letters, at + 1, typos - 1, edit found, edit work)
     }
   }
@@ -107,10 +118,17 @@ fn Trie.walk(
   }
 
   // The next two letters were swapped.
-  if at + 1 < letters.size
-      and @child(node, letters[at + 1]) is some(child)
-      and @child(child, letters[at]) is some(grandchild) {
-    @walk(grandchild, letters, at + 2, typos - 1, edit found, edit work)
+  if at + 1 >= letters.size { return }
+  for i, child in @children_for(node, letters[at + 1]) {
+    invariant Trie.walk.calls.size < work.spent_since(old work)
+    invariant Trie.children_for.calls.size + 2 - i <= 4 * work.spent_since(old work)
+
+    for grandchild in @children_for(child, letters[at]) {
+      invariant Trie.walk.calls.size < work.spent_since(old work)
+      invariant Trie.children_for.calls.size + 1 - i <= 4 * work.spent_since(old work)
+
+      @walk(grandchild, letters, at + 2, typos - 1, edit found, edit work)
+    }
   }
 }
 

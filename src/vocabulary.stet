@@ -24,6 +24,7 @@ pub type Vocabulary {
   pub readonly pair_costs: Map<(WordId, WordId), Int>,
   pub readonly rarest_cost: Int,
   pub readonly skipped_lines: Int,
+  with_sigma: Map<Text, List<WordId>>,  // the words that have one, by their `sigma_key`
 }
   claim are_listed(@entries, @ids)
   claim has_best_costs(@entries, @pair_costs)
@@ -74,6 +75,19 @@ fn parse_lines(file: Str) -> Lines {
 
 fn cost_of_share(part: i128, whole: i128) -> Int {
   (100.0 * (F64(whole) / F64(part)).log10()).round().to_int() else panic("a count is at least 1")
+}
+
+// Words that differ only in their sigmas have the same key.
+fn sigma_key(word: Str) -> Text { word.replace("ς", "Σ").replace("σ", "Σ") }
+
+fn index_sigmas(entries: [Entry]) -> Map<Text, List<WordId>> {
+  var with_sigma = Map<Text, List<WordId>>()
+  for index, entry in entries {
+    key = sigma_key(entry.spelling)
+    if key != entry.spelling { with_sigma.get_or_insert(key, []).push(WordId(index)) }
+  }
+
+  with_sigma
 }
 
 // Reads a file whose lines are `WORD COUNT` or `WORD WORD COUNT`. Counts taken from real text have
@@ -132,7 +146,14 @@ pub fn parse(file: Str) -> Vocabulary {
     entry.best_cost = min(entry.best_cost, cost)
   }
 
-  Vocabulary { entries, ids, pair_costs, rarest_cost, skipped_lines }
+  Vocabulary {
+    with_sigma: index_sigmas(entries),
+    entries,
+    ids,
+    pair_costs,
+    rarest_cost,
+    skipped_lines,
+  }
 }
 
 pub fn Vocabulary.entry(self, word: WordId) -> read Entry { @entries[Int(word)] }
@@ -140,6 +161,16 @@ pub fn Vocabulary.entry(self, word: WordId) -> read Entry { @entries[Int(word)] 
 // Returns the listed word that this is, as it stands or in its plain form.
 pub fn Vocabulary.find(self, word: Str) -> WordId? {
   @ids.get(word) else @ids.get(words.normalize(word))
+}
+
+// Returns the listed words that a typed form spells. Only one with a "Σ" can spell several.
+pub fn Vocabulary.meanings(self, typed: Str) -> List<WordId> {
+  if not typed.contains("Σ") {
+    return if @ids.get(typed) is some(word) { [word] } else { [] }
+  }
+
+  alike = @with_sigma.get(sigma_key(typed)) else return []
+  alike.filter(word => words.spells(typed.char_list(), @entry(word).spelling.char_list()))
 }
 
 // What a word costs, after another or with none before it.
