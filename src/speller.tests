@@ -321,6 +321,24 @@ expect ask_typing("İN", 3, turkish)[0].edits == [suggestion.Edit { start: 0, en
 expect corrections(each("İzmir", "İZMİR", "izmir"), 3, "İzmir 10") == []
 expect corrections("izmr", 3, "İzmir 10") == ["izmir 300"]
 
+const he = "\u{d05}\u{d35}\u{d28}\u{d4d}\u{200d}"
+const to_him = "\u{d05}\u{d35}\u{d28}\u{d41}"
+
+test "a listed word that ends in a joiner is a word like any other" {
+  listed = "{he} 1000\n{to_him} 1"
+  expect corrections(he, 3, listed) == []
+  expect vocabulary.parse(listed).skipped_lines == 0
+  expect corrections(he[..12], 3, listed) == ["{he} 300", "{to_him} 600"]
+
+  mistyped = "\u{d05}\u{d2a}\u{d28}\u{d4d}\u{200d}"
+  expect corrections(mistyped, 3, listed) == ["{he} 300"]
+  expect ask(mistyped, 3, listed)[0].edits == [suggestion.Edit { start: 0, end: 15, text: he }]
+  expect finishes(he[..6], 3, listed) == ["{he[..6]}[{he[6..]}] 50", "{he[..6]}[{to_him[6..]}] 350"]
+}
+
+// A joiner after a letter that has no mark is outside the word.
+expect corrections("shoes\u{200c}") == []
+
 // Asks with the sample vocabulary and just this code.
 fn with_code(code: Str, typed: Str) -> List<Text> {
   answer = Speller(vocabulary.parse(sample_counts), codes.parse(code)).suggest(typed, 3, 500_000)
