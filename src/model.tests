@@ -382,6 +382,21 @@ test "the speller agrees with the model on sigmas and dotted capitals" (seed: u3
   compare_at_each_limit(world)
 }
 
+fn with_joiners(word: Str) -> Text { word.replace("é", "\u{d28}\u{d4d}\u{200d}") }
+
+// The model takes a joiner for a letter like any other.
+test "the speller agrees with the model on words that end in a joiner" (seed: u32) {
+  world = each(make_world(seed), make_typing_world(seed))
+  compare_at_each_limit(World {
+    counts: Map.of_pairs(world.counts.map((word, count) => (with_joiners(word), count))),
+    pairs: Map.of_pairs(
+      world.pairs.map((pair, count) => ((with_joiners(pair.0), with_joiners(pair.1)), count))
+    ),
+    typed: world.typed.map(typed => Typed { ..typed, word: with_joiners(typed.word) }),
+    is_typing: world.is_typing,
+  })
+}
+
 fn compare_at_each_limit(world: World) {
   speller = speller_for(world.lines())
   expected = world.best_readings(5).map(best => (best.cost, copy best.text, copy best.rest))

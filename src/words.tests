@@ -78,3 +78,33 @@ test "a dot on an i is left out, however it's encoded and whatever other mark is
 
 // Any other dot is an accent.
 expect normalize("ŻIĖÍ\u{307}") == "żiėí\u{307}"
+
+test "a joiner after any last mark is the word's last letter, and a second one isn't" {
+  joiner = each('\u{200c}', '\u{200d}')
+  for mark in plain.chars_with("M").filter(char => not unicode.is_default_ignorable(char)) {
+    word = "a{mark}{joiner}"
+    expect words_in("{word} {word}{joiner}, {word}-b a{mark}-{joiner}")
+      == [word, word, "{word}-b", "a{mark}"]
+  }
+}
+
+// Some of these join up or come apart in the plain form.
+table Sign   | text: Str {
+  letter     | "e"
+  accented   | "é"
+  dotted     | "İ"
+  with_nukta | "\u{958}"
+  accent     | "\u{301}"
+  virama     | "\u{d4d}"
+  non_joiner | "\u{200c}"
+  joiner     | "\u{200d}"
+  soft       | "\u{ad}"
+  hyphen     | "-"
+  space      | " "
+}
+
+// The vocabulary is read in its plain form, so a word would otherwise be dropped or "corrected".
+test "a text has the same words as its plain form" (signs: List<Sign>) {
+  text = signs.map(sign => copy sign.text).join("")
+  expect words_in(text).map(word => normalize(word)) == words_in(normalize(text))
+}
