@@ -124,7 +124,15 @@ pub fn is_numeral(char: Char) -> Bool {
 }
 
 // These belong to a word if a letter follows, as in "men's" and "t-shirt".
-fn is_joiner(char: Char) -> Bool { plain_form(char) is '\'' | '-' }
+fn is_link(char: Char) -> Bool { plain_form(char) is '\'' | '-' }
+
+// Whether an unseen character is part of the spelling even at a word's end, since it gives the last
+// letter its shape. `letter` is that letter, with any marks.
+fn shapes(char: Char, letter: Str) -> Bool {
+  char is '\u{200c}' | '\u{200d}'
+    and unicode.nfd(normalize(letter)).char_list().last() is some(last)
+    and is_mark(last)
+}
 
 // The spans are inside the text, in order and apart, and each has one whole character or more.
 pub spec fn are_in_order(text: [u8], spans: [Span]) -> Bool {
@@ -138,7 +146,7 @@ pub spec fn are_in_order(text: [u8], spans: [Span]) -> Bool {
     }
 }
 
-type Place = outside | in_word | after_joiner
+type Place = outside | in_word | after_link
 
 // Returns the words of a text, in order.
 pub fn find(text: Str) -> List<Span> {
@@ -147,7 +155,7 @@ pub fn find(text: Str) -> List<Span> {
     every at in word.start..word.end { text[at] != ' ' }
   }
 
-  var found = List<Span>(), place = Place.outside
+  var found = List<Span>(), place = Place.outside, letter_start = 0
   spec var done = 0
   for (at, char) in unicode.char_indices(text) {
     invariant if place is not :outside {
@@ -160,9 +168,12 @@ pub fn find(text: Str) -> List<Span> {
     prove at == done and char_at(text, at) == char
     spec done = end
 
+    is_shaping = place is :in_word and is_unseen(char) and shapes(char, text[letter_start..at])
+    if not (is_mark(char) or is_hidden(char)) { letter_start = at }
+
     // Layout neither begins a word nor ends one, but for the zero-width space.
-    if is_format(char) and char != '\u{200b}' { continue }
-    if is_letter(char) or (place is :in_word and is_mark(char)) {
+    if is_format(char) and char != '\u{200b}' and not is_shaping { continue }
+    if is_letter(char) or is_shaping or (place is :in_word and is_mark(char)) {
       if place is :outside {
         found.push(Span { start: at, end })
       } else {
@@ -171,7 +182,7 @@ pub fn find(text: Str) -> List<Span> {
 
       place = :in_word
     } else {
-      place = if place is :in_word and is_joiner(char) { :after_joiner } else { :outside }
+      place = if place is :in_word and is_link(char) { :after_link } else { :outside }
     }
   }
 
