@@ -339,6 +339,23 @@ test "a listed word that ends in a joiner is a word like any other" {
 // A joiner after a letter that has no mark is outside the word.
 expect corrections("shoes\u{200c}") == []
 
+// An unseen character beside a space stops neither a pair nor a join, and only a join removes it.
+expect corrections("running\u{200e} shoxs")
+  == ["running\u{200e} shoes 566", "running\u{200e} shows 786"]
+
+expect ask("running\u{200e} shoxs").flat_map(found => found.edits.map(e => (e.start, e.end)))
+  == [(11, 16), (11, 16)]
+
+expect finishes("running\u{200e} sh")
+  == ["running\u{200e} sh[oes] 316", "running\u{200e} sh[ows] 536", "running\u{200e} sh[elf] 614"]
+
+expect corrections("key\u{ad} board") == ["keyboard 476"]
+expect ask("key\u{ad} board")[0].edits == [suggestion.Edit { start: 0, end: 11, text: "keyboard" }]
+
+// A zero-width space alone isn't a space, and anything after the last word closes it.
+expect corrections("key\u{200b}board") == []
+expect finishes("running sh\u{200e}") == []
+
 // Asks with the sample vocabulary and just this code.
 fn with_code(code: Str, typed: Str) -> List<Text> {
   answer = Speller(vocabulary.parse(sample_counts), codes.parse(code)).suggest(typed, 3, 500_000)
