@@ -426,6 +426,39 @@ test "capitals never change what a suggestion costs" (seed: u32) {
   expect small.all(found => found.phrase == unicode.lower(found.phrase))
 }
 
+fn without_unseen(text: Str) -> Text {
+  unicode.split_where(text, unicode.is_default_ignorable).join("")
+}
+
+// This doesn't use the model either. Unseen characters may change the order of tied phrases.
+test "unseen characters beside spaces change no suggestion" (
+  seed: u32,
+  first: plain.Unseen,
+  second: plain.Unseen,
+) {
+  world = each(make_world(seed), make_typing_world(seed))
+  speller = speller_for(world.lines())
+  gap = each(
+    "{first.text} ",
+    " {first.text}",
+    " {first.text} ",
+    "{first.text}{second.text} {second.text}",
+  )
+
+  // A joiner after an accent would be a letter.
+  typed = world.phrase().replace(" ", gap).replace("é{first.text}", "é {first.text}")
+  found = speller.suggest(typed, 5, plenty, world.is_typing).suggestions
+  expected = speller.suggest(without_unseen(typed), 5, plenty, world.is_typing).suggestions
+  expect found.map(offer => offer.cost) == expected.map(offer => offer.cost)
+  for offer in found {
+    expect offer.cost == found[found.size - 1].cost
+      or expected.any(
+        same => same.cost == offer.cost
+          and same.phrase.words().list() == without_unseen(offer.phrase).words().list()
+      )
+  }
+}
+
 test "no edit changes just the capitals of what was typed" (seed: u32) {
   world = each(make_world(seed), make_typing_world(seed)).respelled(seed).with_capitals(seed)
   for found in world.ask(speller_for(world.lines()), 5, plenty).suggestions {

@@ -1,4 +1,5 @@
 import random
+import ./plain
 
 fn free_words(text: Str) -> List<Text> {
   phrase = Phrase(text, codes.parse("kallax\nrx pro"))
@@ -15,6 +16,19 @@ test "words run on across spaces, but not across punctuation or a number" {
   expect phrase.opening() == "("
   expect List.filled_by(4, i => copy phrase.gap_after(i)) == [" \t ", ", ", " 4 ", ")"]
   expect List.filled_by(4, i => phrase.runs_on_after(i)) == [true, false, false, false]
+}
+
+test "words run on across any unseen character, if there's a space too" {
+  for char in plain.unseen_chars() {
+    for gap in ["{char} ", " {char}", "\u{a0}{char}{char}\t"] {
+      phrase = Phrase("a{gap}b", codes.parse(""))
+      expect phrase.gap_after(0) == gap and phrase.runs_on_after(0)
+    }
+
+    for gap in ["{char}", "{char}, ", " {char}4 "] {
+      expect not Phrase("a{gap}b", codes.parse("")).runs_on_after(0)
+    }
+  }
 }
 
 test "the opening, the words and the gaps make up the whole text" (text: Text) {
