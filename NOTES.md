@@ -31,6 +31,7 @@
 - Words are compared in lower case, and without regard to how an accent is encoded, to which apostrophe (`'` `’` `‘` `ʼ`) or hyphen is used, or to hidden characters such as a soft hyphen. A corrected word comes back in that plain form, but for its capitals, and the rest of the phrase stays as it was typed.
 - An edit replaces whole typed words, so a mark covers whole words too. A layout character, such as a soft hyphen, doesn't end a word, but a zero-width space does.
 - A last letter has a mark however that's encoded, so a joiner after `é` belongs to the word, even with a hidden character between them. A second joiner doesn't.
+- Any other unseen character at a word's edge is outside it, even one that Unicode calls a mark or a letter, such as U+FE0F or U+3164. A listed word loads without one of those. The exception is an unseen mark in a script that spells with them, such as a variation selector in Chinese or Mongolian.
 - Anything at all after the last word closes it, even a character that can't be seen. A `typing` of null is a bad request.
 - A stem's letters are those of its plain form, so an apostrophe, a hyphen or an accent that can't be joined to its letter counts as one.
 - A typed word whose `Σ` makes it several listed words is read as whichever makes each phrase cheapest, with that one's pairs on both sides. Their counts don't add up.

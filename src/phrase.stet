@@ -52,8 +52,8 @@ pub fn Phrase.gap_after(self, index: Int) -> Str {
   @text[@words[index].end..@words.get(index + 1)?.start else @text.size]
 }
 
-// Whether just spaces lead from this word to another. Only then can the two be joined, or count as
-// a pair.
+// Whether just spacing leads from this word to another. Only then can the two be joined, or count
+// as a pair.
 pub fn Phrase.runs_on_after(self, index: Int) -> Bool {
   // Joining them can't swallow a number or a code.
   claim if result {
@@ -61,5 +61,7 @@ pub fn Phrase.runs_on_after(self, index: Int) -> Bool {
       and is_clear(@protected, @words[index].start, @words[index + 1].end)
   }
 
-  index + 1 < @words.size and words.is_all_spaces(@gap_after(index))
+  if index + 1 >= @words.size { return false }
+  gap = Span { start: @words[index].end, end: @words[index + 1].start }
+  words.is_spacing(@gap_after(index)) and not @protected.any(span => span.overlaps(gap))
 }

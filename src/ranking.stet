@@ -21,6 +21,7 @@ pub data Candidate {
   cost: Int,
   edits: List<Edit>,
   text: Text,       // what the edits give, from the first word
+  gist: Text,       // the same for candidates that count as one
   rest_size: Size,  // the bytes at its end that finish a word, if any do
 }
 
@@ -149,6 +150,9 @@ data Path {
   cost: Int = 0,
   total: Int,       // with the cheapest way of finishing
   text: Text = "",  // as the suggestion would have it, from its first word
+
+  // The same with plain gaps, since in `text` a gap's joiner can pass for a new word's last letter.
+  plain: Text = "",
 }
 
 fn Path.rest_size(self) -> Size { @pieces.last()?.rest_size else 0 }
@@ -207,11 +211,17 @@ fn Path.extended(self, choice: Choice, cost: Int, lattice: Lattice, known: Vocab
   }
 
   gap: Str = if lattice.is_boundary(piece.end) { lattice.phrase.gap_after(owner) } else { " " }
-  Path { pieces: @pieces + [piece], cost, total: cost + choice.ahead, text: "{@text}{word}{gap}" }
+  Path {
+    pieces: @pieces + [piece],
+    cost,
+    total: cost + choice.ahead,
+    text: "{@text}{word}{gap}",
+    plain: "{@plain}{word}{words.plain_gap(gap)}",
+  }
 }
 
 // Paths that cut the letters differently can still come to the same words.
-fn Path.gist(self) -> Text { words.gist(@text) }
+fn Path.gist(self) -> Text { words.gist(@plain) }
 
 // Each edit replaces whole typed words, and as few of them as it can.
 fn Path.edits(self, lattice: Lattice, known: Vocabulary) -> List<Edit> {
@@ -265,7 +275,7 @@ fn Path.edits(self, lattice: Lattice, known: Vocabulary) -> List<Edit> {
   edits
 }
 
-fn Path.candidate(self, lattice: Lattice, known: Vocabulary) -> Candidate {
+fn Path.candidate(self, gist: Str, lattice: Lattice, known: Vocabulary) -> Candidate {
   proved require is_chain(@pieces, lattice) and end_of(@pieces) == lattice.letters.size
   proved require @text.bytes == wording(@pieces, lattice, known)
   proved require if @pieces.last() is some(last) { lattice.allows_rest(last, known) }
@@ -277,7 +287,7 @@ fn Path.candidate(self, lattice: Lattice, known: Vocabulary) -> Candidate {
     0
   }
 
-  Candidate { cost: @cost, edits: @edits(lattice, known), text: @text, rest_size }
+  Candidate { cost: @cost, edits: @edits(lattice, known), text: @text, gist, rest_size }
 }
 
 // One way of reading the typed words so far: the word that the next can pair with, and its cost.
@@ -385,10 +395,6 @@ pub fn rank(
     invariant every waiting in queue.items() { waiting.is_sound(forks, lattice, known) }
     invariant every waiting in queue.items() { waiting.follows(candidates) }
     invariant are_in_order(candidates) and are_distinct(candidates)
-    invariant every found in candidates {
-      visited.has((lattice.letters.size, none, words.gist(found.text)))
-    }
-
     invariant are_allowed(candidates, lattice.phrase, known)
 
     prove path.is_sound(forks, lattice, known) and path.follows(candidates)
@@ -397,8 +403,11 @@ pub fn rank(
     before = path.context(lattice)
     choices = path.choices(before, forks, lattice)
     work.spend(path_steps + path.pieces.size + choices.size)
-    if not visited.add((at, before, path.gist())) { continue }
-    if at == lattice.letters.size { candidates.push(path.candidate(lattice, known)) }
+    gist = path.gist()
+    if not visited.add((at, before, gist)) { continue }
+    if at == lattice.letters.size and candidates.all(found => found.text != path.text) {
+      candidates.push(path.candidate(gist, lattice, known))
+    }
 
     prove path.follows(candidates)
     prove every waiting in queue.items() { waiting.follows(candidates) } by {
@@ -445,5 +454,6 @@ pub fn top_up(take found: List<Candidate>, earlier: [Candidate], limit: Size) ->
 fn Candidate.can_follow(self, ahead: Candidate) -> Bool {
   (ahead.cost < @cost or (ahead.cost == @cost and ahead.text < @text))
     and @cost <= ahead.cost + max_gap
-    and words.gist(@text) != words.gist(ahead.text)
+    and @gist != ahead.gist
+    and @text != ahead.text
 }

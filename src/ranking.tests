@@ -48,6 +48,12 @@ expect ranked("bluexhats", "blue 1, hats 1") == ["560: bluexhats>blue hats"]
 expect ranked("abcd xy xy efgh", "abcdx 1, yefgh 1").filter(found => found.starts_with("1240"))
   == ["1240: abcd xy>abcdx, efgh>yefgh"]
 
+test "that's so even if one way keeps an unseen character that the other removes" {
+  gap = each("\u{200b} ", " \u{200e} ", "\u{200d} ")
+  found = ranked("abcd xy{gap}xy efgh", "abcdx 1, yefgh 1")
+  expect found.count(offer => offer.starts_with("1240")) == 1
+}
+
 expect ranked(each("", " 42 ", "zzz"), "red 1") == []
 
 test "a ranking pays for each letter, each piece and each path" {

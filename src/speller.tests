@@ -352,6 +352,12 @@ expect finishes("running\u{200e} sh")
 expect corrections("key\u{ad} board") == ["keyboard 476"]
 expect ask("key\u{ad} board")[0].edits == [suggestion.Edit { start: 0, end: 11, text: "keyboard" }]
 
+test "a phrase is offered once, though one way to it leaves a joiner after a new word's accent" {
+  listed = "ééaaé 100000\nb 100000\nbbaé 100000\nééaaé b 100000"
+  expect finishes("ééaaéb\u{200d} b", 5, listed).map(found => found.replace("\u{200d}", ""))
+    == finishes("ééaaéb b", 5, listed)
+}
+
 // A zero-width space alone isn't a space, and anything after the last word closes it.
 expect corrections("key\u{200b}board") == []
 expect finishes("running sh\u{200e}") == []

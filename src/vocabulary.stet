@@ -63,9 +63,9 @@ fn parse_lines(file: Str) -> Lines {
     fields = line.words().list()
     count = parse_count(fields.last() else continue) else fail FileError.bad_line(index + 1)
     match fields {
-      [word, _] => lines.singles.push((words.normalize(word), count))
+      [word, _] => lines.singles.push((words.listed_form(word), count))
       [first, second, _] =>
-        lines.pairs.push((words.normalize(first), words.normalize(second), count))
+        lines.pairs.push((words.listed_form(first), words.listed_form(second), count))
       else => fail FileError.bad_line(index + 1)
     }
   }

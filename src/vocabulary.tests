@@ -31,6 +31,13 @@ test "what isn't a word is skipped, and so is a pair with an unlisted word" {
   expect vocabulary.ids.keys() == ["red"] and vocabulary.skipped_lines == 3
 }
 
+test "an unseen mark or letter at a word's edge is left off, unless it's part of the spelling" {
+  vocabulary =
+    parse("red\u{fe0f} 1\n\u{3164}hat 1\n葛\u{e0100} 1\n\u{1820}\u{180b} 1\nred hat\u{34f} 1")
+  expect vocabulary.ids.keys() == ["hat", "red", "\u{1820}\u{180b}", "葛\u{e0100}"]
+  expect vocabulary.skipped_lines == 0
+}
+
 test "a malformed line is refused by its number" {
   line = each("red", "7", "red 0", "red -1", "red 1.5", "a b c 1", "red 1000000000000000001")
   expect parse("the 1\n\n{line}\n") fails FileError.bad_line(3)

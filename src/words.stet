@@ -87,6 +87,11 @@ pub fn gist(text: Str) -> Text {
   normalize(lowered + spaced[done..])
 }
 
+// Unseen characters make no difference between two words that a space divides anyway.
+pub fn plain_gap(gap: Str) -> Text {
+  if gap.chars.any(char => char.is_space()) { without_unseen(gap) } else { gap }
+}
+
 fn plain_form(char: Char) -> Char {
   match char {
     '‘' | '’' | '\u{2bc}' => '\''
@@ -129,10 +134,21 @@ fn is_link(char: Char) -> Bool { plain_form(char) is '\'' | '-' }
 // Whether an unseen character is part of the spelling even at a word's end, since it gives the last
 // letter its shape. `letter` is that letter, with any marks.
 fn shapes(char: Char, letter: Str) -> Bool {
-  char is '\u{200c}' | '\u{200d}'
-    and unicode.nfd(normalize(letter)).char_list().last() is some(last)
-    and is_mark(last)
+  if char is '\u{200c}' | '\u{200d}' {
+    return unicode.nfd(normalize(letter)).char_list().last() is some(last) and is_mark(last)
+  }
+
+  is_mark(char) and letter.chars.first() is some(base) and has_variants(base)
 }
+
+// Whether it's of a script in which an unseen mark can choose among a letter's shapes.
+fn has_variants(letter: Char) -> Bool {
+  unicode.script(letter) is :han | :mongolian | :myanmar | :khmer | :phags_pa | :manichaean
+    | :egyptian_hieroglyphs
+}
+
+// Whether Unicode files it under marks or letters, though it can't be seen.
+fn is_filler(char: Char) -> Bool { is_unseen(char) and (is_mark(char) or is_letter(char)) }
 
 // The spans are inside the text, in order and apart, and each has one whole character or more.
 pub spec fn are_in_order(text: [u8], spans: [Span]) -> Bool {
@@ -169,10 +185,14 @@ pub fn find(text: Str) -> List<Span> {
     spec done = end
 
     is_shaping = place is :in_word and is_unseen(char) and shapes(char, text[letter_start..at])
-    if not (is_mark(char) or is_hidden(char)) { letter_start = at }
 
     // Layout neither begins a word nor ends one, but for the zero-width space.
-    if is_format(char) and char != '\u{200b}' and not is_shaping { continue }
+    if (is_format(char) or is_filler(char)) and char != '\u{200b}' and not is_shaping {
+      if not is_hidden(char) { letter_start = end }
+      continue
+    }
+
+    if not is_mark(char) { letter_start = at }
     if is_letter(char) or is_shaping or (place is :in_word and is_mark(char)) {
       if place is :outside {
         found.push(Span { start: at, end })
@@ -193,6 +213,18 @@ pub fn is_one_word(text: Str) -> Bool {
   claim if result { not text.has(' ') }
 
   find(text) == [Span { start: 0, end: text.size }]
+}
+
+// The plain form of an entry in the vocabulary. A filler at either end is no part of its word.
+pub fn listed_form(entry: Str) -> Text {
+  plain = normalize(entry)
+  if plain.bytes.is_ascii() or unicode.trim_where(plain, is_filler).size == plain.size {
+    return plain
+  }
+
+  [word] = find(plain) else return plain
+  is_padded = plain[..word.start].chars.all(is_filler) and plain[word.end..].chars.all(is_filler)
+  if is_padded { copy plain[word.start..word.end] } else { plain }
 }
 
 // The character that begins at a byte of a text, if one does.
@@ -225,19 +257,10 @@ pub spec fn is_visible(text: [u8], span: Span) -> Bool {
     and not char.is_space()
 }
 
-pub fn is_all_spaces(text: Str) -> Bool {
-  claim if result {
-    every at in 0..text.size { char_at(text, at) is none or is_space_at(text, at) }
-  }
-
-  spec var done = 0
-  for (at, char) in unicode.char_indices(text) {
-    prove at == done and char_at(text, at) == char
-    spec done = at + char.utf8_size()
-    if not char.is_space() { return false }
-  }
-
-  true
+// Whether it has a space, and nothing else that can be seen.
+pub fn is_spacing(gap: Str) -> Bool {
+  gap.chars.any(char => char.is_space())
+    and gap.chars.all(char => char.is_space() or is_unseen(char))
 }
 
 pub spec fn cover(spans: [Span], part: Span) -> Bool {

@@ -99,6 +99,9 @@ table Sign   | text: Str {
   non_joiner | "\u{200c}"
   joiner     | "\u{200d}"
   soft       | "\u{ad}"
+  selector   | "\u{fe0f}"
+  filler     | "\u{3164}"
+  han        | "葛"
   hyphen     | "-"
   space      | " "
 }
