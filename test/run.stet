@@ -84,6 +84,25 @@ fn write_typing_vocabulary() {
   io.save("counts.txt", file)
 }
 
+// Sigmas in capitals spell a thousand words at once, and the codes are every way of spacing ten
+// letters.
+fn write_ambiguous_files() {
+  var counts = "", codes = ""
+  for choice in 0..1024 {
+    for bit in 0..10 {
+      is_set = ((choice >> bit) & 1) == 1
+      counts.add(if is_set { "σ" } else { "ς" })
+      codes.add(if is_set { "Z " } else { "Z" })
+    }
+
+    counts.add(" 1\n")
+    codes.add("\n")
+  }
+
+  io.save("counts.txt", counts)
+  io.save("codes.txt", codes)
+}
+
 fn send(socket: net.Socket, phrase: Str, limit: Int, is_typing: Bool = false) {
   request =
     json.object().put("phrase", phrase).put("limit", limit).put("typing", is_typing).finish()
@@ -136,7 +155,12 @@ fn check_codes(socket: net.Socket) {
 
   // With no steps for the search, the time is that of finding the codes, which is about 1 ms. The
   // best of several tries leaves out a busy machine's delays.
-  for phrase in ["z".repeat(256), "z ".repeat(128), "z".repeat(249) + "q99999"] {
+  for phrase in [
+    "z".repeat(256),
+    "z ".repeat(128),
+    "z\u{200b}".repeat(64),
+    "z".repeat(249) + "q99999",
+  ] {
     request = json.object().put("phrase", phrase).put("max_work", 0).finish()
     var fastest = 10s
     for _ in 0..20 {
@@ -199,6 +223,21 @@ fn check_typing(socket: net.Socket) {
   _ = ask(socket, "WITH ".repeat(50) + "SAAXAI", is_typing: true)
 }
 
+fn check_ambiguous(socket: net.Socket) {
+  for phrase in ["Σ".repeat(10), "z\u{200b}".repeat(64)] {
+    reply = ask(socket, phrase)
+    if reply.at("suggestions").item(0).has_value() or not reply.at("complete").bool() {
+      panic("a listed word or code wasn't left alone")
+    }
+  }
+
+  for phrase in ["Σ".repeat(128), "{"Σ".repeat(10)} ".repeat(12)] {
+    if ask(socket, phrase, is_typing: true).at("complete").bool() {
+      panic("so many meanings should reach the limit")
+    }
+  }
+}
+
 // Runs the server on the files that have been written.
 fn with_server<E>(check: fn(net.Socket) fails E) {
   program = Env.get("PROGRAM") else panic("PROGRAM isn't set")
@@ -234,4 +273,7 @@ fn main() {
 
   write_typing_vocabulary()
   with_server(check_typing)
+
+  write_ambiguous_files()
+  with_server(check_ambiguous)
 }
