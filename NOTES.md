@@ -1,7 +1,7 @@
 # Notes
 
 ## Open questions about the spec
-- Should `straße` in capitals be `STRASSE`, and Turkish `kapı` be `KAPI`? Those are Unicode's default capitals, but they read back as `strasse` and `kapi`, which are other words, so they'd break rule 1, and `STRASSE` would be offered to someone who had typed just that. For now rule 1 wins, and such a letter stays small: `STRAßE` and `KAPı`.
+- Should a correction remove a typed joiner that would follow the new word's mark? In `cafe`, U+200D, the joiner is outside the word, so for now it stays as typed, and the edit brings in the listed `café`. But if that suggestion is sent back as a phrase, the joiner is read as its last letter, and `café` is offered again without it.
 
 ## Rules that must always hold
 1. Every word that a suggestion brings in is in the vocabulary.
@@ -14,7 +14,7 @@
 8. No datagram stops the server, or gets two servers answering each other forever.
 9. Only the word that I'm still typing is ever finished. `rest` is never empty and is the very end of the suggestion. What comes before it in that word is what I typed last, but for spaces, at most one typo, and the plain form and the capitals that corrected words take.
 10. A request without `typing`, or with it false, gets the same reply as if the server couldn't finish words.
-11. With 300,000 words and two million pairs, a single letter, alone or after one common word, gets a complete reply under the default limit, even if a fifth of the words begin with it. Such a file loads in seconds.
+11. With 300,000 words and two million pairs, a single letter, alone or after one common word, gets a complete reply under the default limit, even if a fifth of the words begin with it. Such a file loads in seconds. A vocabulary with thousands of different letters may get a cut-short reply instead, which says so.
 12. A phrase with no capital in it gets the same reply as if the server didn't keep capitals.
 13. The capitals that I type never change what a suggestion costs, except that `Σ` is either small sigma and `I` is never `ı`. A word that isn't corrected stays just as I typed it.
 14. A character that I can't see never gets my listed code altered, whether it's in the file or the phrase.

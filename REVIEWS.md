@@ -1,5 +1,7 @@
 # Reviews
 
+Everything below has since been fixed, or settled by the owner. README.md has the limits that remain.
+
 ## 2027-01-06, second review, at f6d5ced
 
 Two more small bugs, both with invisible characters. The first review's findings, below, are still open. Examples use sample/counts.txt and the default limits unless they say otherwise.
