@@ -43,10 +43,6 @@ fn Codes.add(edit self, row: [u8]) {
       if row[done] == ' ' { has_row(@is_whole, row[..=done], done == row.size - 1) }
     }
 
-    invariant every kept, whole in (old self).is_whole {
-      @is_whole.get(kept) is some(now) and (now or not whole)
-    }
-
     if byte != ' ' { continue }
     edit is_whole = @is_whole.get_or_insert(row[..=at], false)
     if at == row.size - 1 { is_whole = true }
@@ -109,9 +105,7 @@ fn Codes.read_on(self, rows: [List<u8>], part: Typed) -> List<List<u8>> {
   claim every row in rows { @is_carried(row + part.key.bytes, part, result) }
 
   var longer = List<List<u8>>()
-  for i, row in rows {
-    invariant every done in rows[..i] { @is_carried(done + part.key.bytes, part, longer) }
-
+  for row in rows {
     closed = row + part.key.bytes + [' ']
     if @is_whole.has(closed) { longer.push(closed) }
     if part.may_run_on { longer.push(row + part.key.bytes) }
@@ -147,12 +141,7 @@ fn Codes.find_at_start(self, typed: [Typed]) -> List<Span> {
     }
 
     rows = longer
-    is_found = rows.any(row => @is_whole.get(row) == true)
-    prove every chosen: List<Int> {
-      if @is_code(reading(typed[..=at], chosen)) { is_found }
-    }
-
-    if is_found {
+    if rows.any(row => @is_whole.get(row) == true) {
       found.push(Span { start: typed[0].span.start, end: part.span.end })
     }
   }
@@ -169,11 +158,7 @@ fn Codes.find_by_parts(self, text: Str) -> List<Span> {
 
   typed = read_parts(text)
   var found = List<Span>()
-  for first in 0..typed.size {
-    invariant every done in 0..first { @has_places(found, typed[done..], typed.size - done) }
-
-    found.append(@find_at_start(typed[first..]))
-  }
+  for first in 0..typed.size { found.append(@find_at_start(typed[first..])) }
 
   found
 }

@@ -105,6 +105,7 @@ pub fn LongCodes.find(self, text: Str) -> List<Span> {
   row = Row.of(text)
   var found = List<Span>()
   for first in 0..row.symbols.size {
+    // Each code that begins at an earlier symbol is covered already.
     invariant @are_covered(found, row, first)
 
     for last in reverse first..min(first + @longest, row.symbols.size) {

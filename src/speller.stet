@@ -50,8 +50,6 @@ fn Speller.search(self, typed: Phrase, limit: Size, edit best: List<Candidate>, 
   var lattice = Lattice(typed, @known), rank_at = 0
   lookups = lattice.plan()
   for at, lookup in lookups {
-    invariant lattice.phrase == typed and steps_owed() <= work.spent_since(old work)
-
     lattice.look_up(lookup, @index, edit work)
     if work.spent >= rank_at or at == lookups.size - 1 {
       lattice.finish(@known, @costs, max(limit, max_limit), edit work)

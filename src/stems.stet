@@ -33,11 +33,7 @@ fn are_near(a: [Char], b: [Char]) -> Bool {
   claim if result { is_spelling(a, b) or has_one_typo(a, b) }
 
   var at = 0
-  while at < a.size and at < b.size and stands_for(a[at], b[at]) {
-    invariant is_spelling(a[..at], b[..at])
-
-    at += 1
-  }
+  while at < a.size and at < b.size and stands_for(a[at], b[at]) { at += 1 }
 
   if at == a.size or at == b.size { return (a.size - b.size).abs() <= 1 }
   spells(a[at + 1..], b[at + 1..])

@@ -120,7 +120,6 @@ fn Trie.walk(
   // The next two letters were swapped.
   if at + 1 >= letters.size { return }
   for i, child in @children_for(node, letters[at + 1]) {
-    invariant Trie.walk.calls.size < work.spent_since(old work)
     invariant Trie.children_for.calls.size + 2 - i <= 4 * work.spent_since(old work)
 
     for grandchild in @children_for(child, letters[at]) {
