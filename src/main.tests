@@ -2,6 +2,7 @@
 import json
 import tasks
 import server/scenarios { checkpoint, run_command, send_sigterm, udp_connect_to, write_bytes }
+import ./setup { Setup }
 
 with scenarios
 
@@ -169,8 +170,7 @@ test "whatever arrives, the server goes on, and its reply to that starts no exch
 }
 
 test "a request that runs out of time is told that the server is busy" {
-  speller = Speller(vocabulary.parse(counts), codes.parse(""))
-  service = Service { speller, max_work: 1000 }
+  service = Service { speller: Setup { counts, codes: "" }.speller(), max_work: 1000 }
   expect tasks.limit_waits(0s, () => service.answer(Request { id: "a7", phrase: "rde" }))
     == `{"id":"a7","error":"busy","message":"the server is overloaded"}`
 }
