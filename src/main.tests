@@ -6,9 +6,12 @@ import ./setup { Setup }
 
 with scenarios
 
-const counts = "the 9000\nred 500\nshoes 300\nshows 400\nlaptop 200\nred shoes 100\n"
+const small_shop = Setup {
+  counts: "the 9000\nred 500\nshoes 300\nshows 400\nlaptop 200\nred shoes 100\n",
+  codes: "SHOOS\n",
+}
 
-fn with_server(max_work: Str = "100000", scenario: fn()) {
+fn with_server(files: Setup = small_shop, options: [Text] = [], scenario: fn()) {
   scenarios.run(
     main,
     settings: [
@@ -18,10 +21,8 @@ fn with_server(max_work: Str = "100000", scenario: fn()) {
       "counts.txt",
       "--protected",
       "codes.txt",
-      "--max-work",
-      max_work,
-    ],
-    files: [("counts.txt", counts), ("codes.txt", "SHOOS\n")],
+    ] + options,
+    files: [("counts.txt", files.counts), ("codes.txt", files.codes)],
     scenario,
   )
 }
@@ -34,6 +35,17 @@ fn send(datagram: [u8], client: Str = "backend") -> Text {
 
 fn phrases(reply: Str) -> List<Text> {
   json.parse(reply).at("suggestions").list(found => found.at("phrase").text())
+}
+
+test "the README's example gets the reply that it shows" {
+  with_server(files: Setup {}, () => {
+    expect send(`{"id":"7","phrase":"KAYAX runningshoxs 42","limit":1}`)
+      == [
+        `{"id":"7","suggestions":[{"phrase":"KAYAX running shoes 42","cost":766,`,
+        `"edits":[{"start":6,"end":18,"text":"running shoes"}],`,
+        `"marks":[{"start":6,"end":19}]}],"complete":true,"work":819}`,
+      ].join("")
+  })
 }
 
 test "a reply has the request's id, and ranked phrases with their edits and marks" {
@@ -80,7 +92,7 @@ test "a reply has the capitals that were typed" {
   })
 }
 
-test "a request that isn't typing gets the reply that it got before words were finished" {
+test "a request that isn't typing gets no finished word, and spends no work on one" {
   with_server(() => {
     typing = each("", `,"typing":false`)
     expect send("\{\"phrase\":\"red sh\"{typing}}")
@@ -110,7 +122,7 @@ test "the operator's codes and all numbers are kept" {
 }
 
 test "a request can lower the work limit but not raise it, and is told when it's reached" {
-  with_server(max_work: "300", () => {
+  with_server(options: ["--max-work", "300"], () => {
     expect json.parse(send(`{"phrase":"rde"}`)).at("complete").bool()
     expect send(`{"phrase":"rde","max_work":0}`) == `{"suggestions":[],"complete":false,"work":0}`
 
@@ -145,6 +157,22 @@ test "a bad request is told what's wrong" {
   })
 }
 
+test "an id and a work limit are accepted up to their bounds, and refused past them" {
+  with_server(files: Setup { codes: "" }, () => {
+    id = "x".repeat(64)
+    reply = send("\{\"id\":\"{id}\",\"phrase\":\"red\"}")
+    expect phrases(reply) == [] and json.parse(reply).at("id").text() == id
+    expect json.parse(reply).at("complete").bool()
+    expect send("\{\"id\":\"{id}x\",\"phrase\":\"red\"}")
+      == `{"error":"bad_request","message":"\"id\": must be at most 64 bytes"}`
+
+    expect send(`{"phrase":"red","max_work":100000000}`)
+      .starts_with(`{"suggestions":[],"complete":true,`)
+    expect send("\{\"phrase\":\"red\",\"max_work\":{each(-1, 100_000_001)}}")
+      == `{"error":"bad_request","message":"\"max_work\": must be 0 to 100000000"}`
+  })
+}
+
 test "what isn't a request gets no reply, and that includes the server's own replies" {
   with_server(() => {
     expect send(each("red shoes", "[]", `"phrase"`, `{"phrase":"red"`)) == ""
@@ -170,7 +198,7 @@ test "whatever arrives, the server goes on, and its reply to that starts no exch
 }
 
 test "a request that runs out of time is told that the server is busy" {
-  service = Service { speller: Setup { counts, codes: "" }.speller(), max_work: 1000 }
+  service = Service { speller: small_shop.speller(), max_work: 1000 }
   expect tasks.limit_waits(0s, () => service.answer(Request { id: "a7", phrase: "rde" }))
     == `{"id":"a7","error":"busy","message":"the server is overloaded"}`
 }
@@ -187,7 +215,7 @@ test "the server doesn't start without good files" {
   scenarios.run(
     main,
     autostart: false,
-    files: [("bad.txt", "red 5\nshoes\n"), ("good.txt", counts)],
+    files: [("bad.txt", "red 5\nshoes\n"), ("good.txt", small_shop.counts)],
     () => {
       bad = run_command("--listen 127.0.0.1:8090 --vocabulary bad.txt")
       expect bad.exit_code == 2 and bad.stderr.contains("in the vocabulary, line 2 should be")
@@ -204,7 +232,7 @@ test "the server doesn't start with codes that aren't on lines of their own" {
   scenarios.run(
     main,
     autostart: false,
-    files: [("counts.txt", counts), ("codes.txt", "RX PRO\n{listed}")],
+    files: [("counts.txt", small_shop.counts), ("codes.txt", "RX PRO\n{listed}")],
     () => {
       ended = run_command("--listen 127.0.0.1:8090 --vocabulary counts.txt --protected codes.txt")
       expect ended.exit_code == 2 and ended.stderr.contains("in the codes, line 2 should be")
@@ -223,7 +251,7 @@ test "the server doesn't start if an option is given twice" {
   scenarios.run(
     main,
     autostart: false,
-    files: [("counts.txt", counts), ("codes.txt", "KAYAX\n"), ("more.txt", "TOPP\n")],
+    files: [("counts.txt", small_shop.counts), ("codes.txt", "KAYAX\n"), ("more.txt", "TOPP\n")],
     () => {
       once = "--listen 127.0.0.1:8090 --vocabulary counts.txt --protected codes.txt --max-work 7"
       ended = run_command("{once} {option}{value}")
@@ -231,4 +259,24 @@ test "the server doesn't start if an option is given twice" {
       expect ended.stderr.lines()[0].contains(option)
     },
   )
+}
+
+test "the server doesn't start with a work limit that's too high" {
+  scenarios.run(main, autostart: false, files: [("counts.txt", setup.sample_counts)], () => {
+    ended = run_command("--listen 127.0.0.1:8090 --vocabulary counts.txt --max-work 100000001")
+    expect ended.exit_code == 2 and ended.stderr.lines()[0].contains("--max-work")
+  })
+}
+
+test "a second copy doesn't start on the same port, and the first goes on" {
+  with_server(files: Setup { codes: "" }, () => {
+    second = run_command("--listen 127.0.0.1:8090 --vocabulary counts.txt")
+    expect second.exit_code == 1 and second.stdout.is_empty()
+    expect send(`{"phrase":"rde"}`).starts_with(
+      [
+        `{"suggestions":[{"phrase":"red","cost":511,"edits":[{"start":0,"end":3,"text":"red"}],`,
+        `"marks":[{"start":0,"end":3}]}],"complete":true,`,
+      ].join("")
+    )
+  })
 }

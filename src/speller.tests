@@ -61,6 +61,10 @@ expect shop.offers("running shoxs") == ["running shoes 567", "running shows 788"
 expect shop.offers(" \"RED\"  Shose, Zyxwv! ") == [" \"RED\"  Shoes, Zyxwv!  1783"]
 expect shop.offers(each("Red running shoes", "MEN’S CAFE\u{301}", "", "?")) == []
 
+// Two typos can't overlap, a space isn't taken for a hyphen, and a word can't end in an apostrophe.
+expect Setup { codes: "" }.offers(each("keybrod", "t shirt")) == []
+expect Setup { codes: "" }.offers("mens' shoes") == ["men's' shoes 835", "men's' shows 1117"]
+
 // A word is kept or corrected as a whole, whatever joins its letters.
 expect shop.offers("wire\u{ad}less key\u{ad}baord") == ["wire\u{ad}less keyboard 835"]
 expect shop.offers("t\u{2011}shirtt") == ["t-shirt 599"]
@@ -83,6 +87,14 @@ expect shop.offers("shose sise 10 5 4lap top2 3-blu")
 
 expect shop.offers("whte KAYAX rx pro kayaq")
   == ["white KAYAX rx pro kayak 1181", "white KAYAX rx pro kayaq 1548"]
+
+// A number that's written in letters is an ordinary word, unless it's listed as a code.
+expect Setup { counts: "vii 10", codes: "" }.offers("viii") == ["vii 300"]
+expect Setup { counts: "vii 10", codes: "VIII" }.offers("viii") == []
+
+// A line of the file is one code, even if it has a comma.
+expect Setup { codes: "KAYAX,RX PRO" }.offers("KAYAX") == ["KAYAK 658"]
+expect Setup { codes: "KAYAX,RX PRO" }.offers("kayax, rx pro") == []
 
 // A code is the same code despite a character that can't be seen, or one that has a look-alike.
 expect Setup { ..shop, codes: "RX\n\u{feff}SHOOS" }.offers("SHOOS") == []
@@ -127,6 +139,9 @@ expect Setup { codes: each("TOPP\u{fe0f}", "TO\u{200b}PP") }.offers("TOPP shoez"
 
 expect Setup { codes: "SHOS" }.offers("SHO{each('\u{200c}', '\u{200d}', '\u{34f}', '\u{3164}')}S")
   == []
+
+// A listed code is read as it looks, so a zero-width space in the file isn't a space.
+expect Setup { codes: "TO\u{200b}PP" }.offers("red TO PP") == ["red TOP 947"]
 
 // A zero-width space sets a code off from other letters, which are still corrected.
 expect Setup { codes: "SHOS" }.offers("red\u{200b}SHOS") == []
@@ -189,6 +204,13 @@ expect typing.offers("KAYAX sh") == ["KAYAX sh[ows] 278", "KAYAX sh[oes] 296", "
 // A stem is compared in its plain form, and the rest is placed by the suggestion's bytes.
 expect Setup { counts: "été 1" }.while_typing().offers("« E\u{301}\u{ad}T") == ["« ÉT[É] 50"]
 expect Setup { counts: "men'sroom 1" }.while_typing().offers("MEN’S") == ["MEN'S[ROOM] 50"]
+
+test "a Korean syllable is one letter, so a word isn't finished from part of one" {
+  korean = Setup { counts: "신발 1", codes: "" }.while_typing()
+  expect korean.offers("신") == ["신[발] 50"]
+  expect korean.ask("신")[0].rest == Span { start: 3, end: 6 }
+  expect korean.offers(each("시", "신바")) == []
+}
 
 // The stem could be "aa" or "aaa", since the word before has a typo either way.
 expect Setup { counts: "wxyzv 1\naaab 1" }.while_typing().offers("wxyzaaa", limit: 1)
@@ -324,6 +346,16 @@ test "a listed word that ends in a joiner is a word like any other" {
 
 // A joiner after a letter that has no mark is outside the word.
 expect sample.offers("shoes\u{200c}") == []
+
+test "a joiner that's outside a word stays when it's corrected, and one that's in it goes" {
+  listed = Setup { counts: "caf\u{e9} 10", codes: "" }
+  expect listed.offers("cafe\u{200d}") == ["café\u{200d} 300"]
+  expect edits_of(listed.ask("cafe\u{200d}")[0]) == [(0, 4, "café")]
+  expect marks_of(listed.ask("cafe\u{200d}")[0]) == [(0, 5)]
+
+  expect listed.offers("café\u{200d}") == ["café 300"]
+  expect edits_of(listed.ask("café\u{200d}")[0]) == [(0, 8, "café")]
+}
 
 // An unseen character beside a space stops neither a pair nor a join, and only a join removes it.
 expect sample.offers("running\u{200e} shoxs")
