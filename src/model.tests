@@ -3,11 +3,10 @@
 // calls none of the real code.
 import random
 import unicode
-import ./codes
 import ./plain { distance }
+import ./setup { Setup }
 import ./speller { Answer, Speller }
 import ./suggestion { Suggestion }
-import ./vocabulary
 
 data Typed { word: Text, gap: Text }
 
@@ -224,16 +223,18 @@ fn World.lines(self) -> List<Text> {
     + @pairs.map((pair, count) => "{pair.0} {pair.1} {count}")
 }
 
-fn speller_for(lines: [Text]) -> Speller {
-  Speller(vocabulary.parse(lines.join("\n")), codes.parse("XJ"))
+fn speller_for(lines: [Text], codes: Str = "XJ") -> Speller {
+  Setup { counts: lines.join("\n"), codes }.speller()
 }
+
+fn World.speller(self) -> Speller { speller_for(@lines()) }
 
 const plenty = 10_000_000
 
 test "the speller agrees with the model, whatever the order of the file" (seed: u32) {
   world = make_world(seed)
   limit = 1 + Int(seed % 5)
-  answer = speller_for(world.lines()).suggest(world.phrase(), limit, plenty)
+  answer = world.speller().suggest(world.phrase(), limit, plenty)
   expect answer.is_complete
   expect answer.suggestions.map(found => (found.cost, copy found.phrase))
     == world.suggestions(limit)
@@ -292,45 +293,40 @@ fn rest_of(found: Suggestion) -> Text {
 
 test "the speller finishes words as the model does, for any limit" (seed: u32, is_level: Bool) {
   var world = make_typing_world(seed)
-  if is_level {
-    for word in world.counts.keys() { world.counts[word] = 1 }
-  }
-
-  speller = speller_for(world.lines())
-  expected = world.best_readings(5).map(best => (best.cost, copy best.text, copy best.rest))
-  for limit in 1..=5 {
-    answer = world.ask(speller, limit, plenty)
-    expect answer.is_complete
-    expect answer.suggestions.map(found => (found.cost, copy found.phrase, rest_of(found)))
-      == expected.first_items(limit)
-  }
-
+  if is_level { world = world.leveled() }
+  compare_at_each_limit(world, world.speller())
   expect world.ask(speller_for(world.lines().reversed()), 5, plenty)
-    == world.ask(speller, 5, plenty)
+    == world.ask(world.speller(), 5, plenty)
 }
 
-// The capitals of these letters sort in another order, or are longer, or would be other letters.
-fn respell(word: Str, alphabet: [Char]) -> Text {
+fn in_alphabet(word: Str, alphabet: [Char]) -> Text {
   unicode.lower(word)
     .char_list()
     .map(letter => "{alphabet[if letter == 'a' { 0 } else if letter == 'b' { 1 } else { 2 }]}")
     .join("")
 }
 
-// A world in other letters, whose phrase has no capitals. Half of them have many ties.
-fn World.respelled(self, seed: u32, alphabets: Str = "яёа ßàɐ ÿāb") -> World {
-  alphabet = alphabets.words().list()[Int(seed % 3)].char_list()
-  is_level = seed % 2 == 0
+// The same world with each word changed, wherever it's listed or typed.
+fn World.respelled(self, change: fn(Str) -> Text) -> World {
   World {
-    counts: Map.of_pairs(
-      @counts.map((word, count) => (respell(word, alphabet), if is_level { 1 } else { count }))
-    ),
-    pairs: Map.of_pairs(
-      @pairs.map((pair, count) => ((respell(pair.0, alphabet), respell(pair.1, alphabet)), count))
-    ),
-    typed: @typed.map(typed => Typed { ..typed, word: respell(typed.word, alphabet) }),
+    counts: Map.of_pairs(@counts.map((word, count) => (change(word), count))),
+    pairs: Map.of_pairs(@pairs.map((pair, count) => ((change(pair.0), change(pair.1)), count))),
+    typed: @typed.map(typed => Typed { ..typed, word: change(typed.word) }),
     is_typing: @is_typing,
   }
+}
+
+// The same world with all its words equally likely, which makes for many ties.
+fn World.leveled(self) -> World {
+  World { ..self, counts: Map.of(@counts.keys(), word => (copy word, 1)) }
+}
+
+// A world in other letters, whose phrase has no capitals. Half of them are leveled. The capitals of
+// the default letters sort in another order, or are longer, or would be other letters.
+fn World.in_other_letters(self, seed: u32, alphabets: Str = "яёа ßàɐ ÿāb") -> World {
+  alphabet = alphabets.words().list()[Int(seed % 3)].char_list()
+  world = @respelled(word => in_alphabet(word, alphabet))
+  if seed % 2 == 0 { world.leveled() } else { world }
 }
 
 // Each typed word gets capitals throughout, at its beginning, here and there, or nowhere.
@@ -369,36 +365,27 @@ fn make_crowded_world(seed: u32) -> World {
 
 test "the speller agrees with the model on capitals, for any limit" (seed: u32) {
   world = each(make_world(seed), make_typing_world(seed), make_crowded_world(seed))
-    .respelled(seed)
+    .in_other_letters(seed)
     .with_capitals(seed)
-  compare_at_each_limit(world)
+  compare_at_each_limit(world, world.speller())
 }
 
 test "the speller agrees with the model on sigmas and dotted capitals" (seed: u32) {
   var world = each(make_world(seed), make_typing_world(seed), make_crowded_world(seed))
-    .respelled(seed, "σςα ασς iςσ")
+    .in_other_letters(seed, "σςα ασς iςσ")
     .with_capitals(seed)
   for edit typed in world.typed { typed.word = typed.word.replace("I", "İ") }
-  compare_at_each_limit(world)
+  compare_at_each_limit(world, world.speller())
 }
-
-fn with_joiners(word: Str) -> Text { word.replace("é", "\u{d28}\u{d4d}\u{200d}") }
 
 // The model takes a joiner for a letter like any other.
 test "the speller agrees with the model on words that end in a joiner" (seed: u32) {
   world = each(make_world(seed), make_typing_world(seed))
-  compare_at_each_limit(World {
-    counts: Map.of_pairs(world.counts.map((word, count) => (with_joiners(word), count))),
-    pairs: Map.of_pairs(
-      world.pairs.map((pair, count) => ((with_joiners(pair.0), with_joiners(pair.1)), count))
-    ),
-    typed: world.typed.map(typed => Typed { ..typed, word: with_joiners(typed.word) }),
-    is_typing: world.is_typing,
-  })
+    .respelled(word => word.replace("é", "\u{d28}\u{d4d}\u{200d}"))
+  compare_at_each_limit(world, world.speller())
 }
 
-fn compare_at_each_limit(world: World) {
-  speller = speller_for(world.lines())
+fn compare_at_each_limit(world: World, speller: Speller) {
   expected = world.best_readings(5).map(best => (best.cost, copy best.text, copy best.rest))
   for limit in 1..=5 {
     answer = world.ask(speller, limit, plenty)
@@ -410,8 +397,8 @@ fn compare_at_each_limit(world: World) {
 
 // This doesn't use the model. Capitals may change which of the tied phrases make the limit.
 test "capitals never change what a suggestion costs" (seed: u32) {
-  world = each(make_world(seed), make_typing_world(seed)).respelled(seed)
-  speller = speller_for(world.lines())
+  world = each(make_world(seed), make_typing_world(seed)).in_other_letters(seed)
+  speller = world.speller()
   small = world.ask(speller, 5, plenty).suggestions
   raised = world.with_capitals(seed).ask(speller, 5, plenty).suggestions
   expect raised.map(found => found.cost) == small.map(found => found.cost)
@@ -437,7 +424,7 @@ test "unseen characters beside spaces change no suggestion" (
   second: plain.Unseen,
 ) {
   world = each(make_world(seed), make_typing_world(seed))
-  speller = speller_for(world.lines())
+  speller = world.speller()
   gap = each(
     "{first.text} ",
     " {first.text}",
@@ -460,8 +447,8 @@ test "unseen characters beside spaces change no suggestion" (
 }
 
 test "no edit changes just the capitals of what was typed" (seed: u32) {
-  world = each(make_world(seed), make_typing_world(seed)).respelled(seed).with_capitals(seed)
-  for found in world.ask(speller_for(world.lines()), 5, plenty).suggestions {
+  world = each(make_world(seed), make_typing_world(seed)).in_other_letters(seed).with_capitals(seed)
+  for found in world.ask(world.speller(), 5, plenty).suggestions {
     for change in found.edits {
       expect unicode.lower(change.text) != unicode.lower(world.phrase()[change.start..change.end])
     }
@@ -476,7 +463,7 @@ test "the typing worlds often finish a word, and often in more ways than are off
 
 test "typing makes no difference if something follows the last word" (seed: u32) {
   world = make_world(seed)
-  speller = speller_for(world.lines())
+  speller = world.speller()
   expect speller.suggest(world.phrase(), 5, plenty, is_typing: true)
     == speller.suggest(world.phrase(), 5, plenty)
 }
@@ -527,30 +514,20 @@ test "the speller agrees with the model around a long code" (seed: u32) {
   var code = world.row().map(place => place.letter)
   code.grow_to(6, 'a')
   code = code[rng.below(code.size - 4)..].first_items(5 + rng.below(2))
-  listed = codes.parse("XJ\n" + code.map(letter => "{letter}").join(each("", "-")))
-  speller = Speller(vocabulary.parse(world.lines().join("\n")), listed)
+  listed = code.map(letter => "{letter}").join(each("", "-"))
+  speller = speller_for(world.lines(), codes: "XJ\n{listed}")
   found = speller.suggest(world.phrase(), 5, plenty).suggestions
   expect found.map(offer => (offer.cost, copy offer.phrase)) == world.suggestions_with(code)
 }
 
 // With equal counts and no pairs, most suggestions tie with another.
-fn make_level_world(seed: u32) -> World {
-  var world = make_world(seed)
-  world.pairs.clear()
-  for word in world.counts.keys() { world.counts[word] = 1 }
-  world
-}
+fn make_level_world(seed: u32) -> World { World { ..make_world(seed).leveled(), pairs: Map() } }
 
 test "a limit that falls inside a tie keeps the phrases that come first" (seed: u32) {
   world = make_level_world(seed)
   var lines = world.lines(), rng = random.new(seed)
   rng.shuffle(edit lines)
-  speller = speller_for(lines)
-  expected = world.suggestions(5)
-  for limit in 1..=5 {
-    found = speller.suggest(world.phrase(), limit, plenty).suggestions
-    expect found.map(each => (each.cost, copy each.phrase)) == expected.first_items(limit)
-  }
+  compare_at_each_limit(world, speller_for(lines))
 }
 
 test "the level worlds often have a tie for a limit to cut" {
@@ -560,7 +537,7 @@ test "the level worlds often have a tie for a limit to cut" {
 
 test "more work never makes the first suggestion worse" (seed: u32) {
   world = each(make_world(seed), make_typing_world(seed))
-  speller = speller_for(world.lines())
+  speller = world.speller()
   needed = world.ask(speller, 3, plenty).work
   var best = Int.max_value()
   for tenths in 0..=10 {
@@ -576,7 +553,7 @@ test "more work never makes the first suggestion worse" (seed: u32) {
 // if a limit of 1 gets one, the same work has found it for any limit.
 test "asking for more suggestions never delays the first one" (seed: u32) {
   world = each(make_world(seed), make_typing_world(seed))
-  speller = speller_for(world.lines())
+  speller = world.speller()
   needed = world.ask(speller, 1, plenty).work
   least = List
     .filled_by(needed, steps => steps)
@@ -587,7 +564,7 @@ test "asking for more suggestions never delays the first one" (seed: u32) {
 
 test "with more work, a suggestion only gives way to a better one" (seed: u32) {
   world = each(make_world(seed), make_typing_world(seed))
-  speller = speller_for(world.lines())
+  speller = world.speller()
   needed = world.ask(speller, 5, plenty).work
   var costs = List<Int>()
   for part in 0..=40 {
