@@ -4,7 +4,8 @@ part proofs/codes
 import unicode
 import ./long_codes { LongCodes }
 import ./parts
-import ./words { Span }
+import ./spans { Span }
+import ./words
 
 // A code is compared as a row, which has each of its parts' keys with a space after it. So its case
 // and the spaces between its parts don't matter. `is_whole` has the rows for each code's first
@@ -92,11 +93,11 @@ data Typed { span: Span, key: Text, may_run_on: Bool }
 fn read_parts(text: Str) -> List<Typed> {
   claim result.map(part => part.span) == parts.find(text)
 
-  spans = parts.find(text)
-  List.filled_by(spans.size, i => {
-    gap = text[spans[i].end..spans.get(i + 1)?.start else text.size]
+  found = parts.find(text)
+  List.filled_by(found.size, i => {
+    gap = text[found[i].end..found.get(i + 1)?.start else text.size]
     may_run_on = not gap.is_empty() and gap.chars.all(words.is_unseen)
-    Typed { span: spans[i], key: parts.key(text, spans[i]), may_run_on }
+    Typed { span: found[i], key: parts.key(text, found[i]), may_run_on }
   })
 }
 
@@ -151,7 +152,7 @@ fn Codes.find_at_start(self, typed: [Typed]) -> List<Span> {
 
 // Returns every place where `text` has a code's own row of parts.
 fn Codes.find_by_parts(self, text: Str) -> List<Span> {
-  claim every span in result { words.is_visible(text, span) }
+  claim every span in result { spans.is_visible(text, span) }
   claim every first in 0..read_parts(text).size {
     @has_places(result, read_parts(text)[first..], read_parts(text).size - first)
   }
@@ -165,7 +166,7 @@ fn Codes.find_by_parts(self, text: Str) -> List<Span> {
 
 // Returns spans that cover every code in `text`. They may overlap.
 pub fn Codes.find(self, text: Str) -> List<Span> {
-  claim every span in result { words.is_visible(text, span) }
+  claim every span in result { spans.is_visible(text, span) }
   claim every span: Span {
     result.has(span) == (@find_by_parts(text).has(span) or @long.find(text).has(span))
   }

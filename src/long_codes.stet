@@ -2,7 +2,8 @@
 // spaced and whatever they're run together with.
 import unicode
 import ./parts
-import ./words { Span }
+import ./spans { Span }
+import ./words
 
 // A code with fewer letters and digits than this would freeze too many ordinary words.
 const min_symbols = 5
@@ -51,7 +52,7 @@ fn Row.add(edit self, folded: Str, place: Span) {
 }
 
 fn Row.of(text: Str) -> Row {
-  claim every symbol in result.symbols { words.is_visible(text, symbol.place) }
+  claim every symbol in result.symbols { spans.is_visible(text, symbol.place) }
 
   var row = Row {}
   for part in parts.find(text) {
@@ -98,7 +99,7 @@ pub fn LongCodes.new(codes: [Str]) -> LongCodes {
 // of any run of letters that the code begins or ends in. It looks up stretches of the text, so it
 // takes no longer for having more codes.
 pub fn LongCodes.find(self, text: Str) -> List<Span> {
-  claim every span in result { words.is_visible(text, span) }
+  claim every span in result { spans.is_visible(text, span) }
   claim @are_covered(result, Row.of(text), Row.of(text).symbols.size)
   claim every span in result { @is_at(span, Row.of(text)) }
 
@@ -123,7 +124,7 @@ pub fn LongCodes.find(self, text: Str) -> List<Span> {
 spec fn LongCodes.are_covered(self, found: [Span], row: Row, count: Int) -> Bool {
   count <= row.symbols.size and every first in 0..count {
     every last in first..row.symbols.size {
-      if @keys.has(row.stretch(first, last)) { words.cover(found, row.place(first, last)) }
+      if @keys.has(row.stretch(first, last)) { spans.cover(found, row.place(first, last)) }
     }
   }
 }
@@ -144,6 +145,6 @@ pub proof fn no_long_code_is_missed(codes: [Str], code: Str, text: Str, first: S
   require first <= last < Row.of(text).symbols.size
   require Row.of(text).stretch(first, last) == Row.of(code).key
   claim if LongCodes(codes) returns long and long.find(text) returns found {
-    words.cover(found, Row.of(text).place(first, last))
+    spans.cover(found, Row.of(text).place(first, last))
   }
 }

@@ -1,6 +1,7 @@
 // Cuts a code or a phrase into the parts by which codes are recognized.
 import unicode
-import ./words { Span }
+import ./spans { Span }
+import ./words
 
 // Whether this unseen character can set a code off from other letters, as a zero-width space or a
 // joiner does.
@@ -14,13 +15,13 @@ fn show_as_one(first: Char, second: Char) -> Bool { unicode.grapheme_count("{fir
 // A part is a run of letters, or any other single character that can be seen and isn't a space or
 // for layout. An unseen character may divide a run, but never takes an accent from its letter.
 pub fn find(text: Str) -> List<Span> {
-  claim words.are_in_order(text, result) and every part in result { words.is_visible(text, part) }
+  claim spans.are_in_order(text, result) and every part in result { spans.is_visible(text, part) }
 
   var parts = List<Span>(), last_in_run: Char? = none, is_divided = false
   spec var done = 0
   for (at, char) in unicode.char_indices(text) {
     end = at + char.utf8_size()
-    prove at == done and words.char_at(text, at) == char and text.is_boundary(end)
+    prove at == done and spans.char_at(text, at) == char and text.is_boundary(end)
     spec done = end
     if words.is_unseen(char) {
       if divides(char) { is_divided = true }

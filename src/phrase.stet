@@ -1,6 +1,8 @@
 // A typed phrase, with the parts that must stay and the words that may change.
 import ./codes { Codes }
-import ./words { Span }
+import ./numbers
+import ./spans { Span }
+import ./words
 
 pub type Phrase {
   pub readonly text: Text,
@@ -8,8 +10,8 @@ pub type Phrase {
   pub readonly words: List<Span>,      // the words that have no part in those
   pub readonly is_open: Bool,          // whether the last of the words is still being typed
 } where every span in protected { span.end <= text.size }
-  claim words.are_in_order(@text, @words)
-  claim every span in @protected { words.is_visible(@text, span) }
+  claim spans.are_in_order(@text, @words)
+  claim every span in @protected { spans.is_visible(@text, span) }
   claim every word in @words { is_clear(@protected, word.start, word.end) }
   claim if @is_open { @words.last() is some(last) and last.end == @text.size }
 
@@ -22,12 +24,12 @@ pub fn Phrase.new(text: Str, protected_codes: Codes, is_typing: Bool = false) ->
   claim result.text == text
   claim result.is_open == (is_typing and result.words.last()?.end == text.size)
   claim every span: Span {
-    if words.is_number(text.bytes, span) or protected_codes.find(text).has(span) {
-      words.cover(result.protected, span)
+    if numbers.is_number(text.bytes, span) or protected_codes.find(text).has(span) {
+      spans.cover(result.protected, span)
     }
   }
 
-  protected = words.find_numbers(text) + protected_codes.find(text)
+  protected = numbers.find(text) + protected_codes.find(text)
   free = words.find(text).filter(word => not protected.any(span => span.overlaps(word)))
   is_open = is_typing and free.last() is some(last) and last.end == text.size
   Phrase { text, protected, words: free, is_open }

@@ -1,8 +1,9 @@
 // The datagrams. A request is one JSON object, and so is its reply.
 import json { Json }
+import ./spans { Span }
 import ./speller { Answer }
 import ./suggestion { Edit }
-import ./words { Span }
+import ./words
 
 // The most that a UDP datagram can carry.
 pub const max_datagram_bytes = 65_507
@@ -47,6 +48,7 @@ pub fn read(datagram: [u8]) -> Incoming {
 }
 
 data Offer { phrase: Text, cost: Int, edits: List<Edit>, marks: List<Span>, rest: Span? }
+
 data Reply is Json { id: Id?, suggestions: List<Offer>, complete: Bool, work: Int }
 
 pub fn write_reply(id: Id?, answer: Answer) -> Text {

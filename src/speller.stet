@@ -2,13 +2,14 @@
 import ./budget { Budget, OutOfWork }
 import ./codes { Codes }
 import ./lattice { Lattice }
+import ./numbers
 import ./phrase { Phrase }
 import ./prices { Prices }
 import ./ranking { Candidate }
+import ./spans { Span }
 import ./suggestion { Suggestion }
 import ./trie { Trie }
 import ./vocabulary { Vocabulary }
-import ./words { Span }
 
 // The candidates are ranked again once lookups have done this many times the work of the last
 // ranking. So there's always a recent answer to fall back on, and ranking takes a small share.
@@ -120,7 +121,7 @@ pub fn Speller.suggest(
   // Every number in the text comes through as it was typed, and so does every product code.
   claim every found in result.suggestions {
     every span: Span {
-      if words.is_number(text.bytes, span) or @protected.find(text).has(span) {
+      if numbers.is_number(text.bytes, span) or @protected.find(text).has(span) {
         suggestion.survives(span, text.bytes, found.edits, found.phrase.bytes)
       }
     }

@@ -1,6 +1,7 @@
 import unicode
 import ./setup { Setup }
 import ./vocabulary
+import ./words
 
 const sample = Setup {}
 const typing = sample.while_typing()

@@ -2,9 +2,9 @@
 // module is the one way to turn them into something that can be sent.
 import ./capitals { Style }
 import ./phrase { Phrase }
+import ./spans { Span }
 import ./stems
 import ./vocabulary { Vocabulary }
-import ./words { Span }
 
 // Replaces the bytes from `start` to `end` of the typed phrase with `text`.
 pub data Edit { start: Size, end: Size, text: Text }
@@ -195,7 +195,7 @@ pub fn Suggestion.of(
   // Every number and product code comes through as it was typed.
   claim if result is some(made) {
     every span: Span {
-      if words.cover(typed.protected, span) {
+      if spans.cover(typed.protected, span) {
         survives(span, typed.text.bytes, edits, made.phrase.bytes)
       }
     }
@@ -212,7 +212,7 @@ pub fn Suggestion.of(
   }
 
   prove every span: Span {
-    if words.cover(typed.protected, span) {
+    if spans.cover(typed.protected, span) {
       survives(span, typed.text.bytes, edits, edited(typed.text.bytes, edits))
     }
   } by {

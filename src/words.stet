@@ -1,12 +1,8 @@
 // What counts as a word or a number, in a phrase and in the operator's files alike.
 import unicode
+import ./spans { Span }
 
 pub const max_phrase_bytes = 256
-
-// A range of bytes in a text. `end` is just past the last one.
-pub data Span { start: Size, end: Size } where start <= end
-
-pub fn Span.overlaps(self, other: Span) -> Bool { @start < other.end and other.start < @end }
 
 // The form in which words are compared and suggested: lower case, with each accent joined to its
 // letter, a plain i, plain apostrophes and hyphens, and nothing hidden.
@@ -150,23 +146,11 @@ fn has_variants(letter: Char) -> Bool {
 // Whether Unicode files it under marks or letters, though it can't be seen.
 fn is_filler(char: Char) -> Bool { is_unseen(char) and (is_mark(char) or is_letter(char)) }
 
-// The spans are inside the text, in order and apart, and each has one whole character or more.
-pub spec fn are_in_order(text: [u8], spans: [Span]) -> Bool {
-  (every span in spans {
-    span.start < span.end <= text.size
-      and text.is_boundary(span.start)
-      and text.is_boundary(span.end)
-  })
-    and every j in 0..spans.size {
-      every i in 0..j { spans[i].end <= spans[j].start }
-    }
-}
-
 type Place = outside | in_word | after_link
 
 // Returns the words of a text, in order.
 pub fn find(text: Str) -> List<Span> {
-  claim are_in_order(text, result) and every word in result { is_visible(text, word) }
+  claim spans.are_in_order(text, result) and every word in result { spans.is_visible(text, word) }
   claim every word in result {
     every at in word.start..word.end { text[at] != ' ' }
   }
@@ -181,7 +165,7 @@ pub fn find(text: Str) -> List<Span> {
     }
 
     end = at + char.utf8_size()
-    prove at == done and char_at(text, at) == char
+    prove at == done and spans.char_at(text, at) == char
     spec done = end
 
     is_shaping = place is :in_word and is_unseen(char) and shapes(char, text[letter_start..at])
@@ -227,80 +211,8 @@ pub fn listed_form(entry: Str) -> Text {
   if is_padded { copy plain[word.start..word.end] } else { plain }
 }
 
-// The character that begins at a byte of a text, if one does.
-pub spec fn char_at(text: [u8], at: Int) -> Char? {
-  if not (0 <= at < text.size and utf8_whole(text, at)) { return none }
-  Char.of(try u32.of(utf8_point(text, at)))
-}
-
-pub spec fn is_space_at(text: [u8], at: Int) -> Bool {
-  char_at(text, at) is some(char) and char.is_space()
-}
-
-spec fn is_numeral_at(text: [u8], at: Int) -> Bool {
-  char_at(text, at) is some(char)
-    and unicode.category(char) is :decimal_number | :letter_number | :other_number
-}
-
-// The span has a numeral and no space. So it's a number, with any of what's attached to that.
-pub spec fn is_number(text: [u8], span: Span) -> Bool {
-  char_at(text, span.start) is not none
-    and span.end <= text.size
-    and (any at in span.start..span.end { is_numeral_at(text, at) })
-    and every at in span.start..span.end { not is_space_at(text, at) }
-}
-
-// The span is inside the text, and begins with a character that isn't a space.
-pub spec fn is_visible(text: [u8], span: Span) -> Bool {
-  span.start < span.end <= text.size
-    and char_at(text, span.start) is some(char)
-    and not char.is_space()
-}
-
 // Whether it has a space, and nothing else that can be seen.
 pub fn is_spacing(gap: Str) -> Bool {
   gap.chars.any(char => char.is_space())
     and gap.chars.all(char => char.is_space() or is_unseen(char))
-}
-
-pub spec fn cover(spans: [Span], part: Span) -> Bool {
-  any span in spans { span.start <= part.start and part.end <= span.end }
-}
-
-// Returns each stretch between spaces that has a numeral in it. Taking the whole stretch keeps a
-// number together with its sign, its unit or the rest of its model name.
-pub fn find_numbers(text: Str) -> List<Span> {
-  claim every span in result { is_visible(text, span) }
-
-  // No number is missed.
-  claim every span: Span {
-    if is_number(text, span) { cover(result, span) }
-  }
-
-  var found = List<Span>(), start = 0, has_numeral = false
-  spec var done = 0
-  for (at, char) in unicode.char_indices(text) {
-    invariant if start == done {
-      not has_numeral
-    } else {
-      is_visible(text, Span { start, end: done })
-    }
-
-    invariant has_numeral or every i in start..done { not is_numeral_at(text, i) }
-    invariant every span: Span {
-      if is_number(text, span) and span.start < start { cover(found, span) }
-    }
-
-    prove at == done and char_at(text, at) == char
-    spec done = at + char.utf8_size()
-    if char.is_space() {
-      if has_numeral { found.push(Span { start, end: at }) }
-      (start, has_numeral) = (at + char.utf8_size(), false)
-    } else if is_numeral(char) {
-      has_numeral = true
-    }
-  }
-
-  if has_numeral { found.push(Span { start, end: text.size }) }
-  found
 }

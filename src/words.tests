@@ -1,11 +1,6 @@
 import ./plain
 
-fn parts(text: Str, spans: [Span]) -> List<Text> {
-  spans.map(span => copy text[span.start..span.end])
-}
-
-fn words_in(text: Str) -> List<Text> { parts(text, find(text)) }
-fn numbers_in(text: Str) -> List<Text> { parts(text, find_numbers(text)) }
+fn words_in(text: Str) -> List<Text> { find(text).map(span => copy text[span.start..span.end]) }
 
 expect words_in("") == []
 expect words_in("  Red,shoes! ") == ["Red", "shoes"]
@@ -17,10 +12,6 @@ expect words_in("cafe\u{301} обувь ❤\u{fe0f}cats") == ["cafe\u{301}", "о
 
 expect is_one_word("t-shirt")
 expect not is_one_word(each("", "mp3", "two words", "-a", "a.", "<s>"))
-
-expect numbers_in("usb cable") == []
-expect numbers_in("3.5mm jack for xj-900") == ["3.5mm", "xj-900"]
-expect numbers_in("½in\u{a0}pipe ٣kg m² Ⅻ") == ["½in", "٣kg", "m²", "Ⅻ"]
 
 expect normalize("Men's") == "men's"
 expect normalize("MEN’S") == "men's"

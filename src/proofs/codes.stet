@@ -1,6 +1,8 @@
 // Why no code is missed, however the unseen characters between a phrase's parts are read.
 part of codes
 
+import ../spans
+
 // The row for these parts, if each one that's `chosen` is read as one with the next where it may
 // be.
 spec fn reading(typed: [Typed], chosen: [Int]) -> [u8] {
