@@ -2,6 +2,7 @@
 part proofs/codes
 
 import unicode
+import ./characters
 import ./long_codes { LongCodes }
 import ./parts
 import ./spans { Span }
@@ -15,7 +16,7 @@ pub type Codes { is_whole: Map<List<u8>, Bool> = Map(), long: LongCodes }
 
 // A listed code is read as it looks.
 fn row_of(line: Str) -> List<u8> {
-  code = words.without_unseen(line)
+  code = characters.without_unseen(line)
   parts.find(code).flat_map(part => concat([parts.key(code, part), " "]))
 }
 
@@ -96,7 +97,7 @@ fn read_parts(text: Str) -> List<Typed> {
   found = parts.find(text)
   List.filled_by(found.size, i => {
     gap = text[found[i].end..found.get(i + 1)?.start else text.size]
-    may_run_on = not gap.is_empty() and gap.chars.all(words.is_unseen)
+    may_run_on = not gap.is_empty() and gap.chars.all(characters.is_unseen)
     Typed { span: found[i], key: parts.key(text, found[i]), may_run_on }
   })
 }

@@ -64,7 +64,7 @@ test "a code is found whole, however it's typed and whatever is around it" (
 test "any code is found where it's typed just as it's listed" (line: Text, before: Text) {
   code = unicode.trim_where(
     as_line(line),
-    char => char.is_space() or words.is_format(char) or unicode.is_default_ignorable(char),
+    char => char.is_space() or characters.is_layout(char) or unicode.is_default_ignorable(char),
   )
   if code.is_empty() { return }
   expect found(code, "{before} {code}").has(code)
@@ -104,7 +104,7 @@ test "a code's words are all held, whatever unseen characters are in it and set 
   text = "w{gap}{sprinkle(typed, in_phrase)}{gap}w"
   held = parse(listed).find(text)
   for (at, char) in unicode.char_indices(text) {
-    if words.is_letter(char) and char != 'w' and not unicode.is_default_ignorable(char) {
+    if characters.is_letter(char) and char != 'w' and not unicode.is_default_ignorable(char) {
       expect held.any(span => span.start <= at < span.end)
     }
   }

@@ -1,9 +1,9 @@
 // Codes that are long enough to be recognized by their letters and digits alone, however those are
 // spaced and whatever they're run together with.
 import unicode
+import ./characters
 import ./parts
 import ./spans { Span }
-import ./words
 
 // A code with fewer letters and digits than this would freeze too many ordinary words.
 const min_symbols = 5
@@ -21,11 +21,11 @@ type Row { key: List<u8> = [], symbols: List<Symbol> = [] }
     }
   }
 
-fn begins_symbol(char: Char) -> Bool { words.is_letter(char) or words.is_numeral(char) }
+fn begins_symbol(char: Char) -> Bool { characters.is_letter(char) or characters.is_numeral(char) }
 
 // This counts before case is folded, which would make two letters of ß.
 fn count_symbols(code: Str) -> Size {
-  unicode.nfc(words.without_unseen(code)).char_list().count(begins_symbol)
+  unicode.nfc(characters.without_unseen(code)).char_list().count(begins_symbol)
 }
 
 fn Row.add(edit self, folded: Str, place: Span) {
@@ -42,7 +42,7 @@ fn Row.add(edit self, folded: Str, place: Span) {
       @key.extend("{char}")
       @symbols.push(Symbol { key: Span { start, end: @key.size }, place })
       is_in_symbol = true
-    } else if is_in_symbol and words.is_mark(char) {
+    } else if is_in_symbol and characters.is_mark(char) {
       @key.extend("{char}")
       @symbols[@symbols.size - 1].key.end = @key.size
     } else {

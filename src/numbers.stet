@@ -1,7 +1,7 @@
 // Finds the numbers in a phrase, which are never altered.
 import unicode
+import ./characters
 import ./spans { Span, char_at, cover, is_visible }
-import ./words
 
 spec fn is_space_at(text: [u8], at: Int) -> Bool {
   char_at(text, at) is some(char) and char.is_space()
@@ -49,7 +49,7 @@ pub fn find(text: Str) -> List<Span> {
     if char.is_space() {
       if has_numeral { found.push(Span { start, end: at }) }
       (start, has_numeral) = (at + char.utf8_size(), false)
-    } else if words.is_numeral(char) {
+    } else if characters.is_numeral(char) {
       has_numeral = true
     }
   }

@@ -1,13 +1,8 @@
 // Cuts a code or a phrase into the parts by which codes are recognized.
 import unicode
+import ./characters
 import ./spans { Span }
 import ./words
-
-// Whether this unseen character can set a code off from other letters, as a zero-width space or a
-// joiner does.
-fn divides(unseen: Char) -> Bool {
-  not (words.is_hidden(unseen) or words.is_mark(unseen) or words.is_letter(unseen))
-}
 
 // A Korean syllable may be written as several letters.
 fn show_as_one(first: Char, second: Char) -> Bool { unicode.grapheme_count("{first}{second}") == 1 }
@@ -23,21 +18,21 @@ pub fn find(text: Str) -> List<Span> {
     end = at + char.utf8_size()
     prove at == done and spans.char_at(text, at) == char and text.is_boundary(end)
     spec done = end
-    if words.is_unseen(char) {
-      if divides(char) { is_divided = true }
+    if characters.unseen_kind(char) is some(kind) {
+      if kind.sets_code_off { is_divided = true }
       continue
     }
 
     continues = last_in_run is some(last)
-      and (words.is_mark(char)
-        or (words.is_letter(char) and (not is_divided or show_as_one(last, char))))
+      and (characters.is_mark(char)
+        or (characters.is_letter(char) and (not is_divided or show_as_one(last, char))))
     if continues {
       parts[parts.size - 1].end = end
-    } else if not (char.is_space() or words.is_format(char)) {
+    } else if not (char.is_space() or characters.is_layout(char)) {
       parts.push(Span { start: at, end })
     }
 
-    last_in_run = if continues or words.is_letter(char) { char } else { none }
+    last_in_run = if continues or characters.is_letter(char) { char } else { none }
     is_divided = false
   }
 

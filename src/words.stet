@@ -1,5 +1,6 @@
 // What counts as a word or a number, in a phrase and in the operator's files alike.
 import unicode
+import ./characters { is_mark, is_unseen, unseen_kind, without_unseen }
 import ./spans { Span }
 
 pub const max_phrase_bytes = 256
@@ -10,7 +11,7 @@ pub fn normalize(word: Str) -> Text {
   if word.bytes.is_ascii() { return word.lower_ascii() }
   var plain = ""
   for char in word.chars {
-    if not is_hidden(char) { plain.push_char(plain_form(char)) }
+    if unseen_kind(char) != :hidden { plain.push_char(characters.plain_sign(char)) }
   }
 
   unicode.nfc(with_plain_i(unicode.lower(plain)))
@@ -88,49 +89,10 @@ pub fn plain_gap(gap: Str) -> Text {
   if gap.chars.any(char => char.is_space()) { without_unseen(gap) } else { gap }
 }
 
-fn plain_form(char: Char) -> Char {
-  match char {
-    '‘' | '’' | '\u{2bc}' => '\''
-    '\u{2010}' | '\u{2011}' => '-'
-    else => char
-  }
-}
-
-// Unicode files one of the apostrophes under letters.
-pub fn is_letter(char: Char) -> Bool { unicode.is_letter(char) and char != '\u{2bc}' }
-
-// Whether it only affects how text is laid out, as a soft hyphen or a byte order mark does.
-pub fn is_format(char: Char) -> Bool { unicode.category(char) is :format }
-
-// Unicode files some of these under marks or letters.
-pub fn is_unseen(char: Char) -> Bool { unicode.is_default_ignorable(char) }
-
-pub fn without_unseen(text: Str) -> Text {
-  if text.bytes.is_ascii() { return text }
-  unicode.split_where(text, is_unseen).join("")
-}
-
-// Whether it can't be seen and makes no difference to a word. The exceptions are the zero-width
-// space, and the joiners that are part of the spelling in Mongolian, Persian and other scripts.
-pub fn is_hidden(char: Char) -> Bool {
-  is_format(char) and is_unseen(char) and char is not '\u{180e}' | '\u{200b}'..='\u{200d}'
-}
-
-pub fn is_mark(char: Char) -> Bool {
-  unicode.category(char) is :nonspacing_mark | :spacing_mark | :enclosing_mark
-}
-
-pub fn is_numeral(char: Char) -> Bool {
-  unicode.category(char) is :decimal_number | :letter_number | :other_number
-}
-
-// These belong to a word if a letter follows, as in "men's" and "t-shirt".
-fn is_link(char: Char) -> Bool { plain_form(char) is '\'' | '-' }
-
 // Whether an unseen character is part of the spelling even at a word's end, since it gives the last
 // letter its shape. `letter` is that letter, with any marks.
 fn shapes(char: Char, letter: Str) -> Bool {
-  if char is '\u{200c}' | '\u{200d}' {
+  if unseen_kind(char) == :joiner {
     return unicode.nfd(normalize(letter)).char_list().last() is some(last) and is_mark(last)
   }
 
@@ -143,10 +105,36 @@ fn has_variants(letter: Char) -> Bool {
     | :egyptian_hieroglyphs
 }
 
-// Whether Unicode files it under marks or letters, though it can't be seen.
-fn is_filler(char: Char) -> Bool { is_unseen(char) and (is_mark(char) or is_letter(char)) }
+fn is_filler(char: Char) -> Bool { unseen_kind(char) == :filler }
 
 type Place = outside | in_word | after_link
+
+// What a character is to the word that's being read.
+type Role =
+  | letter  // begins a word, or goes on with one
+  | accent  // belongs to the last letter
+  | link    // is in the word if a letter follows
+  | hidden  // is read as if it weren't there
+  | layout  // neither begins a word nor ends one
+  | divider
+
+// `last_letter` is the letter that the character comes straight after, with any marks.
+fn role_of(char: Char, place: Place, last_letter: Str) -> Role {
+  is_in_word = place is :in_word
+  if unseen_kind(char) is some(kind) {
+    if kind is :hidden { return :hidden }
+    if is_in_word and shapes(char, last_letter) {
+      return if is_mark(char) { :accent } else { :letter }
+    }
+
+    return if kind.ends_word { :divider } else { :layout }
+  }
+
+  if characters.is_letter(char) { return :letter }
+  if is_in_word and is_mark(char) { return :accent }
+  if is_in_word and characters.is_link(char) { return :link }
+  if characters.is_layout(char) { :layout } else { :divider }
+}
 
 // Returns the words of a text, in order.
 pub fn find(text: Str) -> List<Span> {
@@ -168,25 +156,23 @@ pub fn find(text: Str) -> List<Span> {
     prove at == done and spans.char_at(text, at) == char
     spec done = end
 
-    is_shaping = place is :in_word and is_unseen(char) and shapes(char, text[letter_start..at])
+    match role_of(char, place, text[letter_start..at]) {
+      :letter => {
+        if place is :outside {
+          found.push(Span { start: at, end })
+        } else {
+          found[found.size - 1].end = end
+        }
 
-    // Layout neither begins a word nor ends one, but for the zero-width space.
-    if (is_format(char) or is_filler(char)) and char != '\u{200b}' and not is_shaping {
-      if not is_hidden(char) { letter_start = end }
-      continue
-    }
-
-    if not is_mark(char) { letter_start = at }
-    if is_letter(char) or is_shaping or (place is :in_word and is_mark(char)) {
-      if place is :outside {
-        found.push(Span { start: at, end })
-      } else {
-        found[found.size - 1].end = end
+        (place, letter_start) = (:in_word, at)
       }
-
-      place = :in_word
-    } else {
-      place = if place is :in_word and is_link(char) { :after_link } else { :outside }
+      :accent => found[found.size - 1].end = end
+      :link => place = :after_link
+      :hidden => {}
+      // What follows isn't straight after the last letter, so it can't shape that. Otherwise a
+      // joiner would take an unseen mark that was passed over here for the letter's accent.
+      :layout => letter_start = end
+      :divider => place = :outside
     }
   }
 

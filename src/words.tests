@@ -79,6 +79,9 @@ test "a joiner after any last mark is the word's last letter, and a second one i
   }
 }
 
+// An unseen mark that's outside the word isn't an accent for a joiner to follow.
+expect words_in("e\u{fe0f}\u{200d} é\u{fe0f}\u{200d}") == ["e", "é"]
+
 // Some of these join up or come apart in the plain form.
 table Sign   | text: Str {
   letter     | "e"
