@@ -1,6 +1,6 @@
 // A new word takes the capitals of the typed word that it begins in.
 import unicode
-import ./words
+import ./forms
 
 pub type Style = lower_case | leading_capital | all_capitals
 
@@ -33,7 +33,7 @@ fn add_capital(edit text: Text, letter: Char, capital: Char) {
     text.add("Σ")
   } else if capital != letter and unicode.lower_char(capital) == letter {
     text.push_char(capital)
-  } else if unicode.is_lower(letter) and words.normalize(unicode.upper("{letter}")) == "{letter}" {
+  } else if unicode.is_lower(letter) and forms.plain_form(unicode.upper("{letter}")) == "{letter}" {
     text.add(unicode.upper("{letter}"))
   } else {
     text.push_char(letter)
@@ -67,7 +67,7 @@ pub data Written { text: Text, rest_size: Size }
 // Writes a vocabulary word, whose last `rest_size` bytes haven't been typed. What's written is
 // always that word, so it stays in lower case if a "Σ" would be lowered to the other sigma.
 pub fn Style.write(self, word: Str, rest_size: Size = 0) -> Written {
-  claim result.text == word or words.normalize(result.text) == word
+  claim result.text == word or forms.plain_form(result.text) == word
   claim if not word.has(' ') { not result.text.has(' ') }
   claim (result.rest_size == 0) == (rest_size == 0)
 
@@ -81,6 +81,6 @@ pub fn Style.write(self, word: Str, rest_size: Size = 0) -> Written {
   cut = word.size - rest_size
   rest = @further_on().apply(word[cut..])
   text = @apply(word[..cut]) + rest
-  if words.normalize(text) != word { return Written { text: word, rest_size } }
+  if forms.plain_form(text) != word { return Written { text: word, rest_size } }
   Written { text, rest_size: rest.size }
 }

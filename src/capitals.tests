@@ -32,16 +32,16 @@ expect Style.all_capitals.write("κοσμος", 6) == Written { text: "ΚΟΣΜ�
 
 test "every small letter gets its default capital, unless that would make another word" {
   for letter in plain.chars_with("Lowercase") {
-    word = words.normalize("a{letter}b")
+    word = forms.plain_form("a{letter}b")
     text = Style.all_capitals.write(word).text
-    expect words.normalize(text) == word
-    if words.normalize(unicode.upper(word)) == word { expect text == unicode.upper(word) }
+    expect forms.plain_form(text) == word
+    if forms.plain_form(unicode.upper(word)) == word { expect text == unicode.upper(word) }
     if letter != 'ς' { expect text.ends_with("B") }
   }
 }
 
 test "where its rest begins makes no difference to a word" (typed: Text, style: Style) {
-  word = words.normalize(typed)
+  word = forms.plain_form(typed)
   whole = style.write(word).text
   for (at, _) in unicode.char_indices(word) {
     if at > 0 { expect style.write(word, word.size - at).text == whole }

@@ -1,8 +1,8 @@
 // Cuts a code or a phrase into the parts by which codes are recognized.
 import unicode
 import ./characters
+import ./forms
 import ./spans { Span }
-import ./words
 
 // A Korean syllable may be written as several letters.
 fn show_as_one(first: Char, second: Char) -> Bool { unicode.grapheme_count("{first}{second}") == 1 }
@@ -40,4 +40,4 @@ pub fn find(text: Str) -> List<Span> {
 }
 
 // The form in which a part is compared.
-pub fn key(text: Str, part: Span) -> Text { words.fold(text[part.start..part.end]) }
+pub fn key(text: Str, part: Span) -> Text { forms.code_form(text[part.start..part.end]) }

@@ -1,4 +1,5 @@
 // A typed phrase, with the parts that must stay and the words that may change.
+import ./characters
 import ./codes { Codes }
 import ./numbers
 import ./spans { Span }
@@ -54,6 +55,12 @@ pub fn Phrase.gap_after(self, index: Int) -> Str {
   @text[@words[index].end..@words.get(index + 1)?.start else @text.size]
 }
 
+// Whether it has a space, and nothing else that can be seen.
+fn is_spacing(gap: Str) -> Bool {
+  gap.chars.any(char => char.is_space())
+    and gap.chars.all(char => char.is_space() or characters.is_unseen(char))
+}
+
 // Whether just spacing leads from this word to another. Only then can the two be joined, or count
 // as a pair.
 pub fn Phrase.runs_on_after(self, index: Int) -> Bool {
@@ -65,5 +72,5 @@ pub fn Phrase.runs_on_after(self, index: Int) -> Bool {
 
   if index + 1 >= @words.size { return false }
   gap = Span { start: @words[index].end, end: @words[index + 1].start }
-  words.is_spacing(@gap_after(index)) and not @protected.any(span => span.overlaps(gap))
+  is_spacing(@gap_after(index)) and not @protected.any(span => span.overlaps(gap))
 }

@@ -9,7 +9,7 @@ import ./lattice { Lattice, Piece }
 import ./phrase { Phrase }
 import ./suggestion { Edit }
 import ./vocabulary { Vocabulary, WordId }
-import ./words
+import ./wording
 
 // A candidate that costs this much more than the best, so is 10,000 times less likely, is dropped.
 const max_gap = 400
@@ -216,12 +216,12 @@ fn Path.extended(self, choice: Choice, cost: Int, lattice: Lattice, known: Vocab
     cost,
     total: cost + choice.ahead,
     text: "{@text}{word}{gap}",
-    plain: "{@plain}{word}{words.plain_gap(gap)}",
+    plain: "{@plain}{word}{wording.plain_gap(gap)}",
   }
 }
 
 // Paths that cut the letters differently can still come to the same words.
-fn Path.gist(self) -> Text { words.gist(@plain) }
+fn Path.gist(self) -> Text { wording.gist(@plain) }
 
 // Each edit replaces whole typed words, and as few of them as it can.
 fn Path.edits(self, lattice: Lattice, known: Vocabulary) -> List<Edit> {
@@ -231,7 +231,7 @@ fn Path.edits(self, lattice: Lattice, known: Vocabulary) -> List<Edit> {
 
   // The edits give just the text that the path was ranked by.
   claim suggestion.edited(lattice.phrase.text.bytes, result)
-    == with_opening(wording(@pieces, lattice, known), lattice.phrase)
+    == with_opening(text_of(@pieces, lattice, known), lattice.phrase)
 
   claim if @pieces.last() is some(last) { is_last_edit(result, last, lattice, known) }
 
@@ -250,7 +250,7 @@ fn Path.edits(self, lattice: Lattice, known: Vocabulary) -> List<Edit> {
     // A word that has been split has an edit already, which the next piece adds to.
     invariant lattice.is_boundary(at)
       or (edits.last() is some(open) and open.end == lattice.phrase.words[lattice.owners[at]].end)
-    invariant with_opening(wording(@pieces[..i], lattice, known), lattice.phrase)
+    invariant with_opening(text_of(@pieces[..i], lattice, known), lattice.phrase)
       == if at == lattice.letters.size {
         suggestion.edited(typed, edits)
       } else if lattice.is_boundary(at) {
@@ -277,7 +277,7 @@ fn Path.edits(self, lattice: Lattice, known: Vocabulary) -> List<Edit> {
 
 fn Path.candidate(self, gist: Str, lattice: Lattice, known: Vocabulary) -> Candidate {
   proved require is_chain(@pieces, lattice) and end_of(@pieces) == lattice.letters.size
-  proved require @text.bytes == wording(@pieces, lattice, known)
+  proved require @text.bytes == text_of(@pieces, lattice, known)
   proved require if @pieces.last() is some(last) { lattice.allows_rest(last, known) }
   claim result.cost == @cost and result.text == @text and result.is_allowed(lattice.phrase, known)
 

@@ -2,6 +2,9 @@
 //
 // Likelihoods are kept as costs, which are whole numbers so that sums and ties are exact. Each 100
 // means ten times less likely.
+import unicode
+import ./characters
+import ./forms
 import ./words
 
 // A word's place in alphabetical order, so nothing depends on the order of the file's lines.
@@ -57,15 +60,28 @@ data Lines { singles: List<(Text, Count)> = [], pairs: List<(Text, Text, Count)>
 
 fn parse_count(digits: Str) -> Count? { Count.of(try digits.parse_digits(10)) }
 
+fn is_filler(char: Char) -> Bool { characters.unseen_kind(char) == :filler }
+
+// The plain form of an entry in the vocabulary. A filler at either end is no part of its word.
+fn listed_form(entry: Str) -> Text {
+  plain = forms.plain_form(entry)
+  if plain.bytes.is_ascii() or unicode.trim_where(plain, is_filler).size == plain.size {
+    return plain
+  }
+
+  [word] = words.find(plain) else return plain
+  is_padded = plain[..word.start].chars.all(is_filler) and plain[word.end..].chars.all(is_filler)
+  if is_padded { copy plain[word.start..word.end] } else { plain }
+}
+
 fn parse_lines(file: Str) -> Lines {
   var lines = Lines {}
   for index, line in file.trim_prefix("\u{feff}").lines() {
     fields = line.words().list()
     count = parse_count(fields.last() else continue) else fail FileError.bad_line(index + 1)
     match fields {
-      [word, _] => lines.singles.push((words.listed_form(word), count))
-      [first, second, _] =>
-        lines.pairs.push((words.listed_form(first), words.listed_form(second), count))
+      [word, _] => lines.singles.push((listed_form(word), count))
+      [first, second, _] => lines.pairs.push((listed_form(first), listed_form(second), count))
       else => fail FileError.bad_line(index + 1)
     }
   }
@@ -160,7 +176,7 @@ pub fn Vocabulary.entry(self, word: WordId) -> read Entry { @entries[Int(word)] 
 
 // Returns the listed word that this is, as it stands or in its plain form.
 pub fn Vocabulary.find(self, word: Str) -> WordId? {
-  @ids.get(word) else @ids.get(words.normalize(word))
+  @ids.get(word) else @ids.get(forms.plain_form(word))
 }
 
 // Returns the listed words that a typed form spells. Only one with a "Σ" can spell several.

@@ -1,43 +1,15 @@
-// What counts as a word or a number, in a phrase and in the operator's files alike.
+// What counts as a word, in a phrase and in the vocabulary alike.
 import unicode
-import ./characters { is_mark, is_unseen, unseen_kind, without_unseen }
+import ./characters { is_mark, unseen_kind }
+import ./forms { plain_form }
 import ./spans { Span }
 
 pub const max_phrase_bytes = 256
 
-// The form in which words are compared and suggested: lower case, with each accent joined to its
-// letter, a plain i, plain apostrophes and hyphens, and nothing hidden.
-pub fn normalize(word: Str) -> Text {
-  if word.bytes.is_ascii() { return word.lower_ascii() }
-  var plain = ""
-  for char in word.chars {
-    if unseen_kind(char) != :hidden { plain.push_char(characters.plain_sign(char)) }
-  }
-
-  unicode.nfc(with_plain_i(unicode.lower(plain)))
-}
-
-const dot_above = "\u{307}"
-
-// The default lower case of İ is an i with a second dot.
-fn with_plain_i(take lowered: Text) -> Text {
-  if not lowered.contains(dot_above) { return lowered }
-  var plain = "", is_on_i = false
-  for char in unicode.nfd(lowered).chars {
-    if is_on_i and "{char}" == dot_above { continue }
-    plain.push_char(char)
-
-    // Unicode sorts a mark that's under the letter ahead of the dot.
-    is_on_i = char == 'i' or (is_on_i and unicode.nfd("{dot_above}{char}").ends_with(dot_above))
-  }
-
-  plain
-}
-
 // The plain form of a typed word. It keeps each "Σ", which doesn't say which small one was meant.
 pub fn typed_form(word: Str) -> Text {
-  if not word.contains("Σ") { return normalize(word) }
-  word.split_text("Σ").map(part => normalize(part)).join("Σ")
+  if not word.contains("Σ") { return plain_form(word) }
+  word.split_text("Σ").map(part => plain_form(part)).join("Σ")
 }
 
 // Whether a letter of a typed form is this letter of a listed word.
@@ -61,39 +33,11 @@ pub fn spells(typed: [Char], listed: [Char]) -> Bool {
   true
 }
 
-// The form in which codes are compared. name_key folds case fully, so that "STRASSE" matches the
-// code "Straße". Turkish pairs İ with i and I with ı, so all four count as one letter.
-pub fn fold(text: Str) -> Text {
-  if text.bytes.is_ascii() { return text.lower_ascii() }
-  unicode.name_key(normalize(without_unseen(text))).replace("i\u{307}", "i").replace("ı", "i")
-}
-
-// Texts that differ only in their spacing, or in what `normalize` ignores, have the same gist.
-pub fn gist(text: Str) -> Text {
-  spaced = unicode.words(text).join(" ")
-  if not spaced.contains("Σ") { return normalize(spaced) }
-
-  // Each word is lowered by itself, or the "Σ" that ends "ΟΔΟΣ" wouldn't be final in "ΟΔΟΣ.AB".
-  var lowered = "", done = 0
-  for word in find(spaced) {
-    lowered.add(spaced[done..word.start])
-    lowered.add(unicode.lower(spaced[word.start..word.end]))
-    done = word.end
-  }
-
-  normalize(lowered + spaced[done..])
-}
-
-// Unseen characters make no difference between two words that a space divides anyway.
-pub fn plain_gap(gap: Str) -> Text {
-  if gap.chars.any(char => char.is_space()) { without_unseen(gap) } else { gap }
-}
-
 // Whether an unseen character is part of the spelling even at a word's end, since it gives the last
 // letter its shape. `letter` is that letter, with any marks.
 fn shapes(char: Char, letter: Str) -> Bool {
   if unseen_kind(char) == :joiner {
-    return unicode.nfd(normalize(letter)).char_list().last() is some(last) and is_mark(last)
+    return unicode.nfd(plain_form(letter)).char_list().last() is some(last) and is_mark(last)
   }
 
   is_mark(char) and letter.chars.first() is some(base) and has_variants(base)
@@ -104,8 +48,6 @@ fn has_variants(letter: Char) -> Bool {
   unicode.script(letter) is :han | :mongolian | :myanmar | :khmer | :phags_pa | :manichaean
     | :egyptian_hieroglyphs
 }
-
-fn is_filler(char: Char) -> Bool { unseen_kind(char) == :filler }
 
 type Place = outside | in_word | after_link
 
@@ -183,22 +125,4 @@ pub fn is_one_word(text: Str) -> Bool {
   claim if result { not text.has(' ') }
 
   find(text) == [Span { start: 0, end: text.size }]
-}
-
-// The plain form of an entry in the vocabulary. A filler at either end is no part of its word.
-pub fn listed_form(entry: Str) -> Text {
-  plain = normalize(entry)
-  if plain.bytes.is_ascii() or unicode.trim_where(plain, is_filler).size == plain.size {
-    return plain
-  }
-
-  [word] = find(plain) else return plain
-  is_padded = plain[..word.start].chars.all(is_filler) and plain[word.end..].chars.all(is_filler)
-  if is_padded { copy plain[word.start..word.end] } else { plain }
-}
-
-// Whether it has a space, and nothing else that can be seen.
-pub fn is_spacing(gap: Str) -> Bool {
-  gap.chars.any(char => char.is_space())
-    and gap.chars.all(char => char.is_space() or is_unseen(char))
 }

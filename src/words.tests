@@ -13,12 +13,6 @@ expect words_in("cafe\u{301} обувь ❤\u{fe0f}cats") == ["cafe\u{301}", "о
 expect is_one_word("t-shirt")
 expect not is_one_word(each("", "mp3", "two words", "-a", "a.", "<s>"))
 
-expect normalize("Men's") == "men's"
-expect normalize("MEN’S") == "men's"
-expect normalize("CAFE\u{301}") == "café"
-
-expect gist("ΟΔΟΣ.AB,  Σ!") == gist("οδος.ab, σ!")
-
 test "words come in order, and each is a word by itself" (text: Text) {
   spans = find(text)
   for i, span in spans {
@@ -54,21 +48,9 @@ table Piece | plain: Str | fancy: Str {
 
 test "texts that look alike have the same words" (pieces: List<Piece>) {
   fancy = pieces.map(piece => copy piece.fancy).join("")
-  expect words_in(fancy).map(word => normalize(word))
+  expect words_in(fancy).map(word => plain_form(word))
     == words_in(pieces.map(piece => copy piece.plain).join(""))
 }
-
-test "a dot on an i is left out, however it's encoded and whatever other mark is there" {
-  for mark in plain.chars_with("Mn").filter(char => char != '\u{307}') {
-    for dotted in ["İ{mark}", "I\u{307}{mark}", "i\u{307}{mark}"] {
-      expect normalize(dotted) == normalize("i{mark}")
-      expect normalize(unicode.nfc(dotted)) == normalize("i{mark}")
-    }
-  }
-}
-
-// Any other dot is an accent.
-expect normalize("ŻIĖÍ\u{307}") == "żiėí\u{307}"
 
 test "a joiner after any last mark is the word's last letter, and a second one isn't" {
   joiner = each('\u{200c}', '\u{200d}')
@@ -103,5 +85,5 @@ table Sign   | text: Str {
 // The vocabulary is read in its plain form, so a word would otherwise be dropped or "corrected".
 test "a text has the same words as its plain form" (signs: List<Sign>) {
   text = signs.map(sign => copy sign.text).join("")
-  expect words_in(text).map(word => normalize(word)) == words_in(normalize(text))
+  expect words_in(text).map(word => plain_form(word)) == words_in(plain_form(text))
 }

@@ -101,11 +101,11 @@ spec fn is_last_edit(edits: [Edit], piece: Piece, lattice: Lattice, known: Vocab
       ))
 }
 
-spec fn wording(pieces: [Piece], lattice: Lattice, known: Vocabulary) -> [u8] {
+spec fn text_of(pieces: [Piece], lattice: Lattice, known: Vocabulary) -> [u8] {
   pieces.flat_map(piece => written(piece, lattice, known))
 }
 
-// The suggestion that begins with this wording.
+// The suggestion that has this text from its first word on.
 spec fn with_opening(text: [u8], typed: Phrase) -> [u8] {
   typed.text.bytes[..typed.start_of(0)] + text
 }
@@ -115,7 +115,7 @@ spec fn Path.is_sound(self, forks: [Fork], lattice: Lattice, known: Vocabulary) 
   before = @context(lattice)
   is_chain(@pieces, lattice)
     and (if @pieces.last() is some(last) { lattice.allows_rest(last, known) })
-    and @text.bytes == wording(@pieces, lattice, known)
+    and @text.bytes == text_of(@pieces, lattice, known)
     and forks.get(end_of(@pieces)) is some(next)
     and next.costs_at_least(@total - @cost, before, known)
     and endings_cost_at_least(@total - @cost, end_of(@pieces), before, lattice, known)

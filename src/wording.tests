@@ -1,0 +1,1 @@
+expect gist("ΟΔΟΣ.AB,  Σ!") == gist("οδος.ab, σ!")
