@@ -1,6 +1,7 @@
 // A new word takes the capitals of the typed word that it begins in.
 import unicode
 import ./forms
+import ./sigma
 
 pub type Style = lower_case | leading_capital | all_capitals
 
@@ -29,9 +30,7 @@ fn add_capital(edit text: Text, letter: Char, capital: Char) {
   claim text.size > old text.size
   claim if letter != ' ' and not (old text).has(' ') { not text.has(' ') }
 
-  if letter == 'ς' {
-    text.add("Σ")
-  } else if capital != letter and unicode.lower_char(capital) == letter {
+  if capital != letter and sigma.lowers_to(capital, letter) {
     text.push_char(capital)
   } else if unicode.is_lower(letter) and forms.plain_form(unicode.upper("{letter}")) == "{letter}" {
     text.add(unicode.upper("{letter}"))

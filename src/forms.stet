@@ -1,5 +1,5 @@
 // Which spellings count as the same. Words are compared in their plain form, and codes in a looser
-// one. `sigma.typed_form` is the plain form with one letter left undecided.
+// one. sigma.stet has the variants of the plain form that a capital sigma calls for.
 import unicode
 import ./characters
 

@@ -6,10 +6,10 @@ import ./budget { Budget }
 import ./capitals { Style }
 import ./phrase { Phrase }
 import ./prices { Prices }
+import ./sigma
 import ./stems
 import ./trie { Trie }
 import ./vocabulary { Vocabulary, WordId, WordRange }
-import ./words
 
 // These are on the vocabulary's scale, so a typo is taken to happen once in 1,000 words.
 const typo_cost = 300
@@ -166,7 +166,7 @@ pub fn Lattice.new(take phrase: Phrase, known: Vocabulary) -> Lattice {
       every piece in found { piece.rest_size == 0 }
     }
 
-    spelling = words.typed_form(lattice.phrase.word(index))
+    spelling = sigma.typed_form(lattice.phrase.word(index))
     start = lattice.letters.size
     lattice.letters.append(spelling.char_list())
     end = lattice.letters.size

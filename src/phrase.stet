@@ -2,6 +2,7 @@
 import ./characters
 import ./codes { Codes }
 import ./numbers
+import ./sigma
 import ./spans { Span }
 import ./words
 
@@ -41,7 +42,7 @@ pub fn Phrase.word(self, index: Int) -> Str { @text[@words[index].start..@words[
 // The letters of the first `count` words in one row, in their typed form.
 pub spec fn Phrase.letters(self, count: Int) -> [Char] {
   if not (0 < count <= @words.size) { return [] }
-  @letters(count - 1) + words.typed_form(@word(count - 1)).chars.remaining()
+  @letters(count - 1) + sigma.typed_form(@word(count - 1)).chars.remaining()
 }
 
 // Where a word begins. One past the last begins at the end of the text.

@@ -1,6 +1,6 @@
 // A stem is the letters at the very end of a phrase, read as the beginning of a word.
 import unicode
-import ./words { is_spelling, spells, stands_for }
+import ./sigma { is_spelling, spells, stands_for }
 
 // `a` spells `b` but for its first letter, which is wrong, missing, extra or swapped with the next.
 spec fn begins_with_typo(a: [Char], b: [Char]) -> Bool {

@@ -1,7 +1,7 @@
 // Finds the vocabulary's words that are within a few typos of some letters, or that begin so.
 import ./budget { Budget }
+import ./sigma
 import ./vocabulary { Vocabulary, WordId, WordRange }
-import ./words
 
 // A node's children lie side by side, in the order of their letters. The root comes first.
 data Node { letter: Char, word: WordId? = none, first_child: Size = 0, child_count: Size = 0 }
@@ -45,15 +45,15 @@ fn Trie.children(self, node: Node) -> [Node] {
   @nodes[node.first_child..node.first_child + node.child_count]
 }
 
-// Returns the children that a typed letter stands for. The two small sigmas are neighbors.
+// Returns the children that a typed letter stands for.
 fn Trie.children_for(self, node: Node, typed: Char) -> [Node] {
   claim result.size <= 2
 
   children = @children(node)
-  lowest: Char = if typed == 'Σ' { 'ς' } else { typed }
+  (lowest, count) = sigma.letters_for(typed)
   first = children.partition_point(child => child.letter < lowest)
-  near = children[first..].first_items(if typed == 'Σ' { 2 } else { 1 })
-  near[..near.count(child => words.stands_for(typed, child.letter))]
+  near = children[first..].first_items(count)
+  near[..near.count(child => sigma.stands_for(typed, child.letter))]
 }
 
 // A word that the first `size` letters could have been meant as.
@@ -107,7 +107,7 @@ fn Trie.walk(
 
     // The child's letter was left out, or a wrong one was typed for it.
     @walk(child, letters, at, typos - 1, edit found, edit work)
-    if has_more and not words.stands_for(letters[at], child.letter) {
+    if has_more and not sigma.stands_for(letters[at], child.letter) {
       @walk(child, letters, at + 1, typos - 1, edit found, edit work)
     }
   }

@@ -5,6 +5,7 @@
 import unicode
 import ./characters
 import ./forms
+import ./sigma
 import ./words
 
 // A word's place in alphabetical order, so nothing depends on the order of the file's lines.
@@ -27,7 +28,7 @@ pub type Vocabulary {
   pub readonly pair_costs: Map<(WordId, WordId), Int>,
   pub readonly rarest_cost: Int,
   pub readonly skipped_lines: Int,
-  with_sigma: Map<Text, List<WordId>>,  // the words that have one, by their `sigma_key`
+  with_sigma: Map<Text, List<WordId>>,  // the words that have one, by their `sigma.key`
 }
   claim are_listed(@entries, @ids)
   claim has_best_costs(@entries, @pair_costs)
@@ -93,13 +94,10 @@ fn cost_of_share(part: i128, whole: i128) -> Int {
   (100.0 * (F64(whole) / F64(part)).log10()).round().to_int() else panic("a count is at least 1")
 }
 
-// Words that differ only in their sigmas have the same key.
-fn sigma_key(word: Str) -> Text { word.replace("ς", "Σ").replace("σ", "Σ") }
-
 fn index_sigmas(entries: [Entry]) -> Map<Text, List<WordId>> {
   var with_sigma = Map<Text, List<WordId>>()
   for index, entry in entries {
-    key = sigma_key(entry.spelling)
+    key = sigma.key(entry.spelling)
     if key != entry.spelling { with_sigma.get_or_insert(key, []).push(WordId(index)) }
   }
 
@@ -179,14 +177,14 @@ pub fn Vocabulary.find(self, word: Str) -> WordId? {
   @ids.get(word) else @ids.get(forms.plain_form(word))
 }
 
-// Returns the listed words that a typed form spells. Only one with a "Σ" can spell several.
+// Returns the listed words that a typed form spells.
 pub fn Vocabulary.meanings(self, typed: Str) -> List<WordId> {
-  if not typed.contains("Σ") {
+  if not sigma.is_ambiguous(typed) {
     return if @ids.get(typed) is some(word) { [word] } else { [] }
   }
 
-  alike = @with_sigma.get(sigma_key(typed)) else return []
-  alike.filter(word => words.spells(typed.char_list(), @entry(word).spelling.char_list()))
+  alike = @with_sigma.get(sigma.key(typed)) else return []
+  alike.filter(word => sigma.spells(typed.char_list(), @entry(word).spelling.char_list()))
 }
 
 // What a word costs, after another or with none before it.

@@ -6,33 +6,6 @@ import ./spans { Span }
 
 pub const max_phrase_bytes = 256
 
-// The plain form of a typed word. It keeps each "Σ", which doesn't say which small one was meant.
-pub fn typed_form(word: Str) -> Text {
-  if not word.contains("Σ") { return plain_form(word) }
-  word.split_text("Σ").map(part => plain_form(part)).join("Σ")
-}
-
-// Whether a letter of a typed form is this letter of a listed word.
-pub fn stands_for(typed: Char, listed: Char) -> Bool {
-  if typed == 'Σ' { listed is 'ς' | 'σ' } else { typed == listed }
-}
-
-pub spec fn is_spelling(typed: [Char], listed: [Char]) -> Bool {
-  typed.size == listed.size and every at in 0..typed.size { stands_for(typed[at], listed[at]) }
-}
-
-// Whether the typed letters are the listed ones, with no typo.
-pub fn spells(typed: [Char], listed: [Char]) -> Bool {
-  claim result == is_spelling(typed, listed)
-
-  if typed.size != listed.size { return false }
-  for at, letter in typed {
-    if not stands_for(letter, listed[at]) { return false }
-  }
-
-  true
-}
-
 // Whether an unseen character is part of the spelling even at a word's end, since it gives the last
 // letter its shape. `letter` is that letter, with any marks.
 fn shapes(char: Char, letter: Str) -> Bool {
