@@ -8,12 +8,12 @@ import ./spans { Span }
 // A code with fewer letters and digits than this would freeze too many ordinary words.
 const min_symbols = 5
 
-// A symbol is a digit, or a letter with its accents. `key` is where it is in its row's key, and
-// `place` is the digit, or the letter's whole run of letters, in the text.
+// A symbol is a digit, or a letter with its accents. `key` is where it is in its skeleton's key,
+// and `place` is the digit, or the letter's whole run of letters, in the text.
 data Symbol { key: Span, place: Span }
 
 // A text's symbols with nothing between them, in the form in which codes are compared.
-type Row { key: List<u8> = [], symbols: List<Symbol> = [] }
+type Skeleton { key: List<u8> = [], symbols: List<Symbol> = [] }
   claim every symbol in @symbols { symbol.key.start < symbol.key.end <= @key.size }
   claim every j, later in @symbols {
     every i in 0..j {
@@ -28,7 +28,7 @@ fn count_symbols(code: Str) -> Size {
   unicode.nfc(characters.without_unseen(code)).char_list().count(begins_symbol)
 }
 
-fn Row.add(edit self, folded: Str, place: Span) {
+fn Skeleton.add(edit self, folded: Str, place: Span) {
   proved require every symbol in @symbols { symbol.place.end <= place.end }
   claim @symbols.size >= old @symbols.size
   claim every i, symbol in @symbols {
@@ -51,22 +51,24 @@ fn Row.add(edit self, folded: Str, place: Span) {
   }
 }
 
-fn Row.of(text: Str) -> Row {
+fn Skeleton.of(text: Str) -> Skeleton {
   claim every symbol in result.symbols { spans.is_visible(text, symbol.place) }
 
-  var row = Row {}
+  var skeleton = Skeleton {}
   for part in parts.find(text) {
-    if text[part.start..part.end].chars.any(begins_symbol) { row.add(parts.key(text, part), part) }
+    if text[part.start..part.end].chars.any(begins_symbol) {
+      skeleton.add(parts.key(text, part), part)
+    }
   }
 
-  row
+  skeleton
 }
 
-fn Row.stretch(self, first: Size, last: Size) -> [u8] {
+fn Skeleton.stretch(self, first: Size, last: Size) -> [u8] {
   @key[@symbols[first].key.start..@symbols[last].key.end]
 }
 
-fn Row.place(self, first: Size, last: Size) -> Span {
+fn Skeleton.place(self, first: Size, last: Size) -> Span {
   Span { start: @symbols[first].place.start, end: @symbols[last].place.end }
 }
 
@@ -77,17 +79,17 @@ pub type LongCodes { keys: Set<List<u8>>, longest: Size }
 pub fn LongCodes.new(codes: [Str]) -> LongCodes {
   // The 5 is written out, so that changing `min_symbols` can't pass.
   claim every code in codes {
-    if count_symbols(code) >= 5 { result.keys.has(Row.of(code).key) }
+    if count_symbols(code) >= 5 { result.keys.has(Skeleton.of(code).key) }
   }
 
   claim every key in result.keys {
-    any code in codes { count_symbols(code) >= 5 and Row.of(code).key == key }
+    any code in codes { count_symbols(code) >= 5 and Skeleton.of(code).key == key }
   }
 
   var keys = Set<List<u8>>(), longest = 0
   for code in codes {
     if count_symbols(code) < min_symbols { continue }
-    key = Row.of(code).key
+    key = Skeleton.of(code).key
     longest = max(longest, key.size)
     keys.add(key)
   }
@@ -100,18 +102,18 @@ pub fn LongCodes.new(codes: [Str]) -> LongCodes {
 // takes no longer for having more codes.
 pub fn LongCodes.find(self, text: Str) -> List<Span> {
   claim every span in result { spans.is_visible(text, span) }
-  claim @are_covered(result, Row.of(text), Row.of(text).symbols.size)
-  claim every span in result { @is_at(span, Row.of(text)) }
+  claim @are_covered(result, Skeleton.of(text), Skeleton.of(text).symbols.size)
+  claim every span in result { @is_at(span, Skeleton.of(text)) }
 
-  row = Row.of(text)
+  skeleton = Skeleton.of(text)
   var found = List<Span>()
-  for first in 0..row.symbols.size {
+  for first in 0..skeleton.symbols.size {
     // Each code that begins at an earlier symbol is covered already.
-    invariant @are_covered(found, row, first)
+    invariant @are_covered(found, skeleton, first)
 
-    for last in reverse first..min(first + @longest, row.symbols.size) {
-      if @keys.has(row.stretch(first, last)) {
-        found.push(row.place(first, last))
+    for last in reverse first..min(first + @longest, skeleton.symbols.size) {
+      if @keys.has(skeleton.stretch(first, last)) {
+        found.push(skeleton.place(first, last))
         break  // A shorter code from here would cover no more.
       }
     }
@@ -121,19 +123,21 @@ pub fn LongCodes.find(self, text: Str) -> List<Span> {
 }
 
 // Every code that begins at one of the first `count` symbols is covered.
-spec fn LongCodes.are_covered(self, found: [Span], row: Row, count: Int) -> Bool {
-  count <= row.symbols.size and every first in 0..count {
-    every last in first..row.symbols.size {
-      if @keys.has(row.stretch(first, last)) { spans.cover(found, row.place(first, last)) }
+spec fn LongCodes.are_covered(self, found: [Span], skeleton: Skeleton, count: Int) -> Bool {
+  count <= skeleton.symbols.size and every first in 0..count {
+    every last in first..skeleton.symbols.size {
+      if @keys.has(skeleton.stretch(first, last)) {
+        spans.cover(found, skeleton.place(first, last))
+      }
     }
   }
 }
 
 // The span is the place of a code.
-spec fn LongCodes.is_at(self, span: Span, row: Row) -> Bool {
-  any first in 0..row.symbols.size {
-    any last in first..row.symbols.size {
-      @keys.has(row.stretch(first, last)) and span == row.place(first, last)
+spec fn LongCodes.is_at(self, span: Span, skeleton: Skeleton) -> Bool {
+  any first in 0..skeleton.symbols.size {
+    any last in first..skeleton.symbols.size {
+      @keys.has(skeleton.stretch(first, last)) and span == skeleton.place(first, last)
     }
   }
 }
@@ -142,9 +146,9 @@ spec fn LongCodes.is_at(self, span: Span, row: Row) -> Bool {
 // text's symbols are read and counted, and which count as the same, are only tested.
 pub proof fn no_long_code_is_missed(codes: [Str], code: Str, text: Str, first: Size, last: Size) {
   require codes.has(code), count_symbols(code) >= 5
-  require first <= last < Row.of(text).symbols.size
-  require Row.of(text).stretch(first, last) == Row.of(code).key
+  require first <= last < Skeleton.of(text).symbols.size
+  require Skeleton.of(text).stretch(first, last) == Skeleton.of(code).key
   claim if LongCodes(codes) returns long and long.find(text) returns found {
-    spans.cover(found, Row.of(text).place(first, last))
+    spans.cover(found, Skeleton.of(text).place(first, last))
   }
 }

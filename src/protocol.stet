@@ -10,14 +10,14 @@ pub const max_datagram_bytes = 65_507
 
 // These limits keep every reply inside one datagram.
 pub type Id = Text where it.size <= 64, "must be at most 64 bytes"
-pub type Typed = Text where it.size <= words.max_phrase_bytes, "must be at most 256 bytes"
+pub type PhraseText = Text where it.size <= words.max_phrase_bytes, "must be at most 256 bytes"
 pub type Limit = Int where 1 <= it <= speller.max_limit
 
 pub type Work = Int where 0 <= it <= 100_000_000
 
 pub data Request is Json {
   id: Id? = none,  // It's copied to the reply, since replies can come in any order.
-  phrase: Typed,
+  phrase: PhraseText,
   limit: Limit = 3,
   max_work: Work? = none,  // It can lower the server's limit, but not raise it.
   typing: Bool = false,    // whether the last word may be unfinished
