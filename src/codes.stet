@@ -1,4 +1,5 @@
-// The product codes that the operator has asked to protect.
+// The product codes that the operator has asked to protect. This file has what runs, and
+// proofs/codes.stet has the terms that its claims use and the proof that no code is missed.
 part proofs/codes
 
 import unicode
@@ -31,26 +32,6 @@ fn signature_of(keys: [Text]) -> List<u8> {
   }
 
   signature
-}
-
-// The index has this signature, and marks it as a whole code if it has to be one.
-spec fn has_beginning(
-  beginnings: Map<List<u8>, Extent>,
-  signature: [u8],
-  must_be_whole: Bool,
-) -> Bool {
-  any kept, extent in beginnings {
-    kept == signature and (extent is :whole or not must_be_whole)
-  }
-}
-
-// A search that goes a part at a time gets to the end of this code, and sees that it's whole.
-spec fn Codes.lists(self, signature: [u8]) -> Bool {
-  every at in 0..signature.size {
-    if signature[at] == ' ' {
-      has_beginning(@beginnings, signature[..=at], at == signature.size - 1)
-    }
-  }
 }
 
 fn Codes.add(edit self, keys: [Text]) {
@@ -105,10 +86,6 @@ pub fn parse(file: Str) -> Codes {
   }
 
   codes
-}
-
-spec fn has_place(found: [Span], first: Span, last: Span) -> Bool {
-  any span in found { span.start == first.start and span.end == last.end }
 }
 
 // A part of a phrase. If only unseen characters come before the next, the two may be read as one.
@@ -198,22 +175,4 @@ pub fn Codes.find(self, text: Str) -> List<Span> {
   }
 
   @find_by_parts(text) + @long.find(text)
-}
-
-// Wherever a text can be read with the signature of a line of the file, that place is found.
-// How a text is cut into parts, and which parts count as the same, are only tested.
-pub proof fn no_code_is_missed(
-  file: Str,
-  line: Str,
-  text: Str,
-  first: Size,
-  last: Size,
-  chosen: List<Int>,
-) {
-  require file.lines().has(line)
-  require first <= last < read_parts(text).size, not chosen.has(last - first)
-  require reading(read_parts(text)[first..=last], chosen) == signature_of(keys_of(line))
-  claim if parse(file) returns codes and codes.find(text) returns found {
-    has_place(found, read_parts(text)[first].span, read_parts(text)[last].span)
-  }
 }
