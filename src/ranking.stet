@@ -9,7 +9,7 @@ import ./lattice { Lattice, Piece }
 import ./phrase { Phrase }
 import ./suggestion { Edit }
 import ./vocabulary { Vocabulary, WordId }
-import ./wording
+import ./wording { Wording }
 
 // A candidate that costs this much more than the best, so is 10,000 times less likely, is dropped.
 const max_gap = 400
@@ -21,8 +21,15 @@ pub data Candidate {
   cost: Int,
   edits: List<Edit>,
   text: Text,       // what the edits give, from the first word
-  gist: Text,       // the same for candidates that count as one
+  gist: Text,       // that text but for its case and spacing
   rest_size: Size,  // the bytes at its end that finish a word, if any do
+}
+
+// Whether two candidates count as one suggestion. The gists nearly always settle that. But one text
+// can have two gists, if a joiner is a new word's last letter in one and was left in the gap after
+// that word in the other.
+fn Candidate.is_same_phrase(self, other: Candidate) -> Bool {
+  @gist == other.gist or @text == other.text
 }
 
 // A piece, and the least that the pieces after it can cost.
@@ -148,12 +155,13 @@ fn find_forks(lattice: Lattice, known: Vocabulary, edit work: Budget) -> List<Fo
 data Path {
   pieces: List<Piece> = [],
   cost: Int = 0,
-  total: Int,       // with the cheapest way of finishing
-  text: Text = "",  // as the suggestion would have it, from its first word
-
-  // The same with plain gaps, since in `text` a gap's joiner can pass for a new word's last letter.
-  plain: Text = "",
+  total: Int,                    // with the cheapest way of finishing
+  wording: Wording = Wording(),  // as the suggestion would have it, from its first word
 }
+
+fn Path.text(self) -> Str { @wording.text }
+
+fn Path.end(self) -> Size { @pieces.last()?.end else 0 }
 
 fn Path.rest_size(self) -> Size { @pieces.last()?.rest_size else 0 }
 
@@ -162,7 +170,7 @@ fn Path.rest_size(self) -> Size { @pieces.last()?.rest_size else 0 }
 // order too.
 fn is_before(a: Path, b: Path) -> Bool {
   if a.total != b.total { return a.total < b.total }
-  a.text < b.text or (a.rest_size() < b.rest_size() and a.text == b.text)
+  a.text() < b.text() or (a.rest_size() < b.rest_size() and a.text() == b.text())
 }
 
 // Returns the word that a piece brings in, with its capitals.
@@ -189,7 +197,7 @@ fn Path.choices(self, before: WordId?, forks: [Fork], lattice: Lattice) -> List<
     }
   }
 
-  at = @pieces.last()?.end else 0
+  at = @end()
   forks[at].choices + lattice.endings_after(at, before).map(piece => Choice { piece, ahead: 0 })
 }
 
@@ -200,7 +208,7 @@ fn Path.extended(self, choice: Choice, cost: Int, lattice: Lattice, known: Vocab
   proved require lattice.allows(choice.piece)
   claim result.pieces == @pieces + [choice.piece]
   claim result.cost == cost and result.total == cost + choice.ahead
-  claim result.text.bytes == @text.bytes + written(choice.piece, lattice, known)
+  claim result.text().bytes == @text().bytes + written(choice.piece, lattice, known)
 
   piece = choice.piece
   owner = lattice.owners[piece.end - 1]
@@ -215,13 +223,20 @@ fn Path.extended(self, choice: Choice, cost: Int, lattice: Lattice, known: Vocab
     pieces: @pieces + [piece],
     cost,
     total: cost + choice.ahead,
-    text: "{@text}{word}{gap}",
-    plain: "{@plain}{word}{wording.plain_gap(gap)}",
+    wording: @wording.extended(word, gap),
   }
 }
 
-// Paths that cut the letters differently can still come to the same words.
-fn Path.gist(self) -> Text { wording.gist(@plain) }
+// All that matters about a path for where it can lead. Paths that cut the letters differently can
+// come to the same state. The gist alone doesn't settle that, since the same words can use up more
+// letters or fewer, or end in another meaning of a word, with other pairs.
+data State { at: Size, before: WordId?, gist: Text }
+
+// Examines a path that has left the queue, which means reading all its text. The claims on work
+// count the calls of this, so each such path has to go through it.
+fn Path.take_up(self, lattice: Lattice) -> State {
+  State { at: @end(), before: @context(lattice), gist: @wording.gist() }
+}
 
 // Each edit replaces whole typed words, and as few of them as it can.
 fn Path.edits(self, lattice: Lattice, known: Vocabulary) -> List<Edit> {
@@ -277,9 +292,9 @@ fn Path.edits(self, lattice: Lattice, known: Vocabulary) -> List<Edit> {
 
 fn Path.candidate(self, gist: Str, lattice: Lattice, known: Vocabulary) -> Candidate {
   proved require is_chain(@pieces, lattice) and end_of(@pieces) == lattice.letters.size
-  proved require @text.bytes == text_of(@pieces, lattice, known)
+  proved require @text().bytes == text_of(@pieces, lattice, known)
   proved require if @pieces.last() is some(last) { lattice.allows_rest(last, known) }
-  claim result.cost == @cost and result.text == @text and result.is_allowed(lattice.phrase, known)
+  claim result.cost == @cost and result.text == @text() and result.is_allowed(lattice.phrase, known)
 
   rest_size = if @pieces.last() is some(last) and last.rest_size > 0 {
     new_word(last, lattice, known).rest_size
@@ -287,7 +302,7 @@ fn Path.candidate(self, gist: Str, lattice: Lattice, known: Vocabulary) -> Candi
     0
   }
 
-  Candidate { cost: @cost, edits: @edits(lattice, known), text: @text, gist, rest_size }
+  Candidate { cost: @cost, edits: @edits(lattice, known), text: @text(), gist, rest_size }
 }
 
 // One way of reading the typed words so far: the word that the next can pair with, and its cost.
@@ -360,7 +375,7 @@ spec fn has_just_paid(least: Int) -> Bool {
 
 // What ranking has done so far: pricing a piece is a step, and making or taking up a path is ten.
 pub spec fn steps_owed() -> Int {
-  piece_cost.calls.size + 10 * (Path.extended.calls.size + Path.gist.calls.size)
+  piece_cost.calls.size + 10 * (Path.extended.calls.size + Path.take_up.calls.size)
 }
 
 // Finds up to `limit` candidates that cost less than the phrase as typed, with the best first. If
@@ -379,15 +394,14 @@ pub fn rank(
   // A path is paid for by its length before it's made, and again before it's taken up, and no
   // payment does for two. The 10 is written out, so that lowering `path_steps` can't pass.
   claim before Path.extended(path) { has_just_paid(10 + path.pieces.size) }
-  claim before Path.gist(path) { has_just_paid(10 + path.pieces.size) }
+  claim before Path.take_up(path) { has_just_paid(10 + path.pieces.size) }
   claim steps_owed() <= work.spent_since(old work)
 
   forks = find_forks(lattice, known, edit work)
   best = forks[0].cheapest else panic("the phrase as typed leads to the end")
   ceiling = min(best + max_gap, cost_as_typed(lattice, known, edit work) - 1)
 
-  // Paths with the same text can end in different meanings of a word, each with its own pairs.
-  var queue = Heap<Path>(), visited = Set<(Size, WordId?, Text)>()
+  var queue = Heap<Path>(), visited = Set<State>()
   if best <= ceiling { queue.push(Path { total: best }, is_before) }
   while candidates.size < limit and queue.pop(is_before) is some(path) {
     invariant steps_owed() <= work.spent_since(old work)
@@ -399,14 +413,16 @@ pub fn rank(
 
     prove path.is_sound(forks, lattice, known) and path.follows(candidates)
     prove every waiting in queue.items() { not is_before(waiting, path) }
-    at = path.pieces.last()?.end else 0
     before = path.context(lattice)
     choices = path.choices(before, forks, lattice)
     work.spend(path_steps + path.pieces.size + choices.size)
-    gist = path.gist()
-    if not visited.add((at, before, gist)) { continue }
-    if at == lattice.letters.size and candidates.all(found => found.text != path.text) {
-      candidates.push(path.candidate(gist, lattice, known))
+    state = path.take_up(lattice)
+
+    // The first path to reach a state is the best, so a later one could only repeat its phrases.
+    if not visited.add(state) { continue }
+    if path.end() == lattice.letters.size {
+      candidate = path.candidate(state.gist, lattice, known)
+      if not candidates.any(found => found.is_same_phrase(candidate)) { candidates.push(candidate) }
     }
 
     prove path.follows(candidates)
@@ -426,7 +442,7 @@ pub fn rank(
       longer = path.extended(choice, cost, lattice, known)
       prove longer.is_sound(forks, lattice, known)
       prove not is_before(longer, path) by {
-        less_past(longer.text.bytes, path.text.bytes, path.text.size)
+        less_past(longer.text().bytes, path.text().bytes, path.text().size)
       }
 
       proof following_is_kept(path, longer, candidates)
@@ -454,6 +470,5 @@ pub fn top_up(take found: List<Candidate>, earlier: [Candidate], limit: Size) ->
 fn Candidate.can_follow(self, ahead: Candidate) -> Bool {
   (ahead.cost < @cost or (ahead.cost == @cost and ahead.text < @text))
     and @cost <= ahead.cost + max_gap
-    and @gist != ahead.gist
-    and @text != ahead.text
+    and not @is_same_phrase(ahead)
 }

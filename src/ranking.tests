@@ -54,6 +54,13 @@ test "that's so even if one way keeps an unseen character that the other removes
   expect found.count(offer => offer.starts_with("1240")) == 1
 }
 
+test "a text is offered once, whether its joiner is a new word's or was left in the gap" {
+  known = vocabulary.parse("abcdé 1\nabcdé\u{200d} 1\nyfghi 1")
+  var work = Budget(100_000), found = List<Candidate>()
+  rank(full_lattice("abcdéxy\u{200d} fghi", known), known, 50, edit found, edit work)
+  expect found.count(candidate => candidate.text == "abcdé\u{200d} yfghi") == 1
+}
+
 expect ranked(each("", " 42 ", "zzz"), "red 1") == []
 
 test "a ranking pays for each letter, each piece and each path" {

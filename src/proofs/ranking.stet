@@ -115,7 +115,7 @@ spec fn Path.is_sound(self, forks: [Fork], lattice: Lattice, known: Vocabulary) 
   before = @context(lattice)
   is_chain(@pieces, lattice)
     and (if @pieces.last() is some(last) { lattice.allows_rest(last, known) })
-    and @text.bytes == text_of(@pieces, lattice, known)
+    and @text().bytes == text_of(@pieces, lattice, known)
     and forks.get(end_of(@pieces)) is some(next)
     and next.costs_at_least(@total - @cost, before, known)
     and endings_cost_at_least(@total - @cost, end_of(@pieces), before, lattice, known)
@@ -125,7 +125,7 @@ spec fn Path.is_sound(self, forks: [Fork], lattice: Lattice, known: Vocabulary) 
 // None of the candidates belongs after this path, or so after any that grows from it.
 spec fn Path.follows(self, candidates: [Candidate]) -> Bool {
   every found in candidates {
-    is_no_later(found.cost, found.text.bytes, @total, @text.bytes)
+    is_no_later(found.cost, found.text.bytes, @total, @text().bytes)
   }
 }
 
