@@ -25,14 +25,22 @@ pub data Piece {
   rest_size: Size = 0,  // the bytes at the end of a finished word that haven't been typed
 }
 
+// A word of the phrase, which has the letters from `start` up to `end`.
+pub data TypedWord {
+  start: Size,
+  end: Size,
+  is_listed: Bool,
+  meanings: List<Piece>,  // a piece for each listed word that it spells, or else for an unknown one
+  runs_on: Bool,          // whether just spacing leads from it to the next
+  style: Style,
+}
+
 pub type Lattice {
   pub readonly phrase: Phrase,
   pub readonly letters: List<Char> = [],
-  pub readonly owners: List<Size> = [],         // for each letter, the index of its typed word
-  pub readonly as_typed: List<Piece> = [],      // each typed word, in its first meaning
+  pub readonly owners: List<Size> = [],  // for each letter, the index of its typed word
+  pub readonly typed_words: List<TypedWord> = [],
   pub readonly pieces: List<List<Piece>> = [],  // by where they start
-  runs_on: List<Bool> = [],                     // for each typed word
-  styles: List<Style> = [],                     // for each typed word
   seen: Set<(Size, Size, WordId)> = Set(),
 
   // The words that each stem can be finished as, by where it starts and how many typos it has.
@@ -44,11 +52,11 @@ pub type Lattice {
   endings: Map<(Size, WordId), List<Piece>> = Map(),
 }
   claim @letters.size == @owners.size == @pieces.size
-  claim @phrase.words.size == @as_typed.size == @runs_on.size == @styles.size
+  claim @phrase.words.size == @typed_words.size
   claim counts_up(@owners, @phrase.words.size)
-  claim every index, typed in @as_typed { is_whole_word(@owners, typed, index) }
-  claim every index, runs_on in @runs_on {
-    if runs_on { is_clear_between(@phrase, index, index + 1) }
+  claim every index, typed in @typed_words { is_whole_word(@owners, typed.start, typed.end, index) }
+  claim every index, typed in @typed_words {
+    if typed.runs_on { is_clear_between(@phrase, index, index + 1) }
   }
   claim are_sound(@phrase, @owners, @pieces)
   claim keeps_each_word(@owners, @pieces)
@@ -73,13 +81,13 @@ pub spec fn counts_up(owners: [Size], count: Int) -> Bool {
     }
 }
 
-// The piece has just the letters of the typed word with this index.
-spec fn is_whole_word(owners: [Size], piece: Piece, index: Int) -> Bool {
-  piece.start < piece.end <= owners.size
-    and owners[piece.start] == index
-    and owners[piece.end - 1] == index
-    and (piece.start == 0 or owners[piece.start - 1] < index)
-    and (piece.end == owners.size or owners[piece.end] > index)
+// The letters from `start` up to `end` are just those of the typed word with this index.
+spec fn is_whole_word(owners: [Size], start: Size, end: Size, index: Int) -> Bool {
+  start < end <= owners.size
+    and owners[start] == index
+    and owners[end - 1] == index
+    and (start == 0 or owners[start - 1] < index)
+    and (end == owners.size or owners[end] > index)
 }
 
 // No number or code is among the typed words from `first` to `last`.
@@ -92,7 +100,7 @@ pub spec fn is_clear_between(typed: Phrase, first: Int, last: Int) -> Bool {
 pub spec fn is_sound(typed: Phrase, owners: [Size], piece: Piece) -> Bool {
   piece.start < piece.end <= owners.size
     and if piece.is_as_typed {
-      is_whole_word(owners, piece, owners[piece.start])
+      is_whole_word(owners, piece.start, piece.end, owners[piece.start])
     } else {
       piece.word is not none and is_clear_between(typed, owners[piece.start], owners[piece.end - 1])
     }
@@ -151,6 +159,21 @@ fn unknown_word_cost(known: Vocabulary, letter_count: Int) -> Int {
   known.rarest_cost + 150 + 100 * letter_count
 }
 
+// Returns the pieces that keep a typed word as it is.
+fn meanings_of(spelling: Str, start: Size, end: Size, known: Vocabulary) -> List<Piece> {
+  claim result.size > 0 and every piece in result {
+    piece.start == start and piece.end == end and piece.is_as_typed and piece.rest_size == 0
+  }
+
+  listed = known.meanings(spelling)
+  if listed.is_empty() {
+    cost = unknown_word_cost(known, end - start)
+    return [Piece { start, end, word: none, cost, is_as_typed: true }]
+  }
+
+  listed.map(word => Piece { start, end, word, cost: 0, is_as_typed: true })
+}
+
 // Begins with just the phrase as it was typed.
 pub fn Lattice.new(take phrase: Phrase, known: Vocabulary) -> Lattice {
   claim result.phrase == old phrase and result.has_true_rests(known)
@@ -158,7 +181,7 @@ pub fn Lattice.new(take phrase: Phrase, known: Vocabulary) -> Lattice {
   var lattice = Lattice { phrase }
   for index in 0..lattice.phrase.words.size {
     invariant lattice.letters.size == lattice.owners.size == lattice.pieces.size
-    invariant index == lattice.as_typed.size == lattice.runs_on.size == lattice.styles.size
+    invariant index == lattice.typed_words.size
     invariant counts_up(lattice.owners, index)
     invariant are_sound(lattice.phrase, lattice.owners, lattice.pieces)
     invariant lattice.letters == lattice.phrase.letters(index)
@@ -172,23 +195,28 @@ pub fn Lattice.new(take phrase: Phrase, known: Vocabulary) -> Lattice {
     end = lattice.letters.size
     lattice.owners.grow_to(end, index)
     lattice.pieces.grow_to(end, [])
-    lattice.runs_on.push(lattice.phrase.runs_on_after(index))
-    lattice.styles.push(Style.of(lattice.phrase.word(index)))
 
-    meanings = known.meanings(spelling)
-    word = meanings.first()
-    cost = if word is none { unknown_word_cost(known, end - start) } else { 0 }
-    piece = Piece { start, end, word, cost, is_as_typed: true }
-    lattice.as_typed.push(piece)
-    lattice.pieces[start].push(piece)
-    for id in meanings {
-      lattice.seen.add((start, end, id))
-      if id != word { lattice.pieces[start].push(Piece { ..piece, word: id }) }
+    meanings = meanings_of(spelling, start, end, known)
+    for piece in meanings {
+      if piece.word is some(word) { lattice.seen.add((start, end, word)) }
     }
+
+    lattice.pieces[start] = meanings
+    lattice.typed_words.push(TypedWord {
+      start,
+      end,
+      is_listed: meanings[0].word is not none,
+      meanings,
+      runs_on: lattice.phrase.runs_on_after(index),
+      style: Style.of(lattice.phrase.word(index)),
+    })
   }
 
   lattice
 }
+
+// Returns the typed word that has this letter.
+pub fn Lattice.word_at(self, at: Size) -> read TypedWord { @typed_words[@owners[at]] }
 
 // Whether a typed word begins or ends at this position.
 pub fn Lattice.is_boundary(self, at: Size) -> Bool {
@@ -197,12 +225,12 @@ pub fn Lattice.is_boundary(self, at: Size) -> Bool {
 
 // Whether a number, a code, punctuation or an end of the phrase is at this position.
 pub fn Lattice.is_break(self, at: Size) -> Bool {
-  at == 0 or (@is_boundary(at) and not @runs_on[@owners[at - 1]])
+  at == 0 or (@is_boundary(at) and not @word_at(at - 1).runs_on)
 }
 
 // Returns the style of a new word that begins at this letter.
 pub fn Lattice.style_at(self, at: Size) -> Style {
-  style = @styles[@owners[at]]
+  style = @word_at(at).style
   if @is_boundary(at) { style } else { style.further_on() }
 }
 
@@ -231,9 +259,9 @@ fn Lattice.has_room_for_typo(self, start: Size, end: Size) -> Bool {
 // certainly wrong, and that nothing is joined to or split from.
 fn Lattice.allowed_typos(self, start: Size, end: Size) -> Size {
   size = end - start
-  typed = @as_typed[@owners[start]]
+  typed = @word_at(start)
   if typed.start == start and typed.end == end {
-    return if size < 3 { 0 } else if size < 6 or typed.word is not none { 1 } else { 2 }
+    return if size < 3 { 0 } else if size < 6 or typed.is_listed { 1 } else { 2 }
   }
 
   Int(@has_room_for_typo(start, end))
@@ -259,7 +287,7 @@ pub data Lookup { start: Size, typos: Size }
 // Returns every lookup, with the cheap and the promising ones first in case the work runs out. At
 // each start, those with fewer typos have to come first, since the first find of a piece is kept.
 pub fn Lattice.plan(self) -> List<Lookup> {
-  unknown = @as_typed.filter(typed => typed.word is none)
+  unknown = @typed_words.filter(typed => not typed.is_listed)
   var lookups = List.filled_by(@letters.size, start => Lookup { start, typos: 0 })
   for typed in unknown { lookups.push(Lookup { start: typed.start, typos: 1 }) }
   for typed in unknown {
@@ -269,8 +297,8 @@ pub fn Lattice.plan(self) -> List<Lookup> {
   }
 
   for start in 0..@letters.size {
-    typed = @as_typed[@owners[start]]
-    if typed.start != start or typed.word is not none { lookups.push(Lookup { start, typos: 1 }) }
+    typed = @word_at(start)
+    if typed.start != start or typed.is_listed { lookups.push(Lookup { start, typos: 1 }) }
   }
 
   lookups
@@ -282,9 +310,9 @@ fn Lattice.reach(self, lookup: Lookup) -> Size {
   claim is_clear_between(@phrase, @owners[lookup.start], @owners[result - 1])
 
   var last = @owners[lookup.start]
-  while lookup.typos < 2 and @runs_on[last] { last += 1 }
+  while lookup.typos < 2 and @typed_words[last].runs_on { last += 1 }
 
-  @as_typed[last].end
+  @typed_words[last].end
 }
 
 pub fn Lattice.look_up(edit self, lookup: Lookup, index: Trie, edit work: Budget) {

@@ -310,20 +310,21 @@ data Reading { before: WordId?, cost: Int }
 
 // A word that has several meanings is taken in whichever makes the phrase cheapest.
 fn cost_as_typed(lattice: Lattice, known: Vocabulary, edit work: Budget) -> Int {
-  // One price for each word has been paid for by `find_forks`.
   claim piece_cost.calls.size <= lattice.letters.size + work.spent_since(old work)
 
   prove every at in 0..lattice.owners.size { lattice.owners[at] <= at }
   var readings: List<Reading> = [Reading { before: none, cost: 0 }]
-  for index, typed in lattice.as_typed {
+  for index, typed in lattice.typed_words {
     invariant piece_cost.calls.size <= index + work.spent_since(old work)
 
-    meanings = lattice.pieces[typed.start].filter(piece => piece.is_as_typed)
     var longer = List<Reading>()
-    for i, piece in meanings {
+    for i, piece in typed.meanings {
       invariant piece_cost.calls.size <= index + Int(i > 0) + work.spent_since(old work)
 
-      work.spend(readings.size - Int(i == 0))
+      // A meaning is priced once for each reading so far. `find_forks` has spent a step on each
+      // letter, which pays for each word's first price. So only extra meanings cost anything here.
+      prepaid = if i == 0 { 1 } else { 0 }
+      work.spend(readings.size - prepaid)
       cost = readings.map(so_far => so_far.cost + piece_cost(known, so_far.before, piece)).min()
         else panic("each typed word can be kept")
       longer.push(Reading { before: lattice.context_after(piece), cost })
