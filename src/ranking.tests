@@ -1,13 +1,5 @@
-import ./codes
-import ./trie { Trie }
+import ./setup { full_lattice }
 import ./vocabulary
-
-fn full_lattice(typed: Str, known: Vocabulary) -> Lattice {
-  var lattice = Lattice(Phrase(typed, codes.parse("")), known), work = Budget(100_000)
-  index = Trie(known)
-  for lookup in lattice.plan() { lattice.look_up(lookup, index, edit work) }
-  lattice
-}
 
 // Returns each candidate as its cost and its edits.
 fn ranked(typed: Str, counts: Str, limit: Size = 5) -> List<Text> {

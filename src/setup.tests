@@ -1,8 +1,13 @@
-// How the tests build a speller, and ask it for suggestions.
+// How the tests build a speller or a lattice, and ask for suggestions.
+import ./budget { Budget }
 import ./codes
+import ./lattice { Lattice }
+import ./lookups { Finder }
+import ./phrase { Phrase }
 import ./speller { Speller }
 import ./suggestion { Suggestion }
-import ./vocabulary
+import ./trie { Trie }
+import ./vocabulary { Vocabulary }
 
 pub const sample_counts: Str = embed "../sample/counts.txt"
 pub const sample_codes: Str = embed "../sample/codes.txt"
@@ -28,4 +33,14 @@ pub fn Setup.offers(self, typed: Str, limit: Size = 3) -> List<Text> {
     expect rest.end == found.phrase.size
     "{found.phrase[..rest.start]}[{found.phrase[rest.start..]}] {found.cost}"
   })
+}
+
+// Returns a phrase's lattice after all its lookups.
+pub fn full_lattice(typed: Str, known: Vocabulary) -> Lattice {
+  var lattice = Lattice(Phrase(typed, codes.parse("")), known)
+  var finder = Finder(lattice), work = Budget(100_000)
+  index = Trie(known)
+  for lookup in lookups.plan(lattice) { _ = finder.look_up(lookup, index, edit lattice, edit work) }
+
+  lattice
 }

@@ -1,7 +1,9 @@
 // Corrects a phrase within a limit on work.
 import ./budget { Budget, OutOfWork }
 import ./codes { Codes }
+import ./finishing { Finisher }
 import ./lattice { Lattice }
+import ./lookups { Finder }
 import ./numbers
 import ./phrase { Phrase }
 import ./prices { Prices }
@@ -36,7 +38,7 @@ pub data Answer {
 
 // What the search has done so far, counted from its calls and not from what it says it has spent.
 spec fn steps_owed() -> Int {
-  Trie.walk.calls.size + lattice.finishing_steps_owed() + ranking.steps_owed()
+  Trie.walk.calls.size + finishing.steps_owed() + ranking.steps_owed()
 }
 
 // Keeps the best candidates so far in `best`. The work limit only decides where this stops, and not
@@ -49,11 +51,13 @@ fn Speller.search(self, typed: Phrase, limit: Size, edit best: List<Candidate>, 
   claim steps_owed() <= work.spent_since(old work) + Int(fails)
 
   var lattice = Lattice(typed, @known), rank_at = 0
-  lookups = lattice.plan()
-  for at, lookup in lookups {
-    lattice.look_up(lookup, @index, edit work)
-    if work.spent >= rank_at or at == lookups.size - 1 {
-      lattice.finish(@known, @costs, max(limit, max_limit), edit work)
+  var finder = Finder(lattice), finisher = Finisher()
+  plan = lookups.plan(lattice)
+  for at, lookup in plan {
+    near = finder.look_up(lookup, @index, edit lattice, edit work)
+    finisher.note_stem(lookup, near, @index, lattice, edit work)
+    if work.spent >= rank_at or at == plan.size - 1 {
+      finisher.finish(@known, @costs, max(limit, max_limit), edit lattice, edit work)
       spent_before = work.spent
       var found = List<Candidate>()
       ranking.rank(lattice, @known, limit, edit found, edit work) catch e {

@@ -1,13 +1,12 @@
 import ./codes
+import ./phrase { Phrase }
+import ./setup { full_lattice }
 import ./vocabulary
 
 // Returns each piece that changes something, as "LETTERS=WORD COST".
 fn changes(typed: Str, listed: Str) -> List<Text> {
   known = vocabulary.parse(listed.words().map(word => "{word} 1").join("\n"))
-  var lattice = Lattice(Phrase(typed, codes.parse("")), known), work = Budget(100_000)
-  index = Trie(known)
-  for lookup in lattice.plan() { lattice.look_up(lookup, index, edit work) }
-
+  lattice = full_lattice(typed, known)
   lattice.pieces.flatten()
     .filter(piece => not piece.is_as_typed)
     .map(piece => {
@@ -39,6 +38,7 @@ expect changes(each("zinc k", "k zinc"), "zinc").all(change => not change.contai
 test "a lookup pays for each node that it visits and each word that it finds" {
   known = vocabulary.parse("lap 1\nlaptop 1\nlid 1")
   var lattice = Lattice(Phrase("laptops", codes.parse("")), known), work = Budget(100)
-  lattice.look_up(Lookup { start: 0, typos: 0 }, Trie(known), edit work)
+  var finder = Finder(lattice)
+  _ = finder.look_up(Lookup { start: 0, typos: 0 }, Trie(known), edit lattice, edit work)
   expect work.spent == (1 + "laptop".size) + 2
 }
