@@ -47,10 +47,13 @@ test "that's so even if one way keeps an unseen character that the other removes
 }
 
 test "a text is offered once, whether its joiner is a new word's or was left in the gap" {
-  known = vocabulary.parse("abcdé 1\nabcdé\u{200d} 1\nyfghi 1")
+  (joined, joiner) = ("é\u{200d}", "\u{200d}")
+  word = joined.repeat(2)
+  known = vocabulary.parse("{word} 1\n{word.trim_suffix(joiner)} 1")
+  typed = "{joined}a{joiner} {word}{joined} {word}{joiner} "
   var work = Budget(100_000), found = List<Candidate>()
-  rank(full_lattice("abcdéxy\u{200d} fghi", known), known, 50, edit found, edit work)
-  expect found.count(candidate => candidate.text == "abcdé\u{200d} yfghi") == 1
+  rank(full_lattice(typed, known), known, 5, edit found, edit work)
+  expect found.count(candidate => candidate.text == "{word} {word} {word}{joiner} ") == 1
 }
 
 expect ranked(each("", " 42 ", "zzz"), "red 1") == []
