@@ -28,7 +28,8 @@ pub fn is_link(char: Char) -> Bool { plain_sign(char) is '\'' | '-' }
 // is, but a few can be seen, such as the Arabic number sign.
 pub fn is_layout(char: Char) -> Bool { unicode.category(char) is :format }
 
-pub fn is_unseen(char: Char) -> Bool { unicode.is_default_ignorable(char) }
+// Most text is ASCII, which doesn't need Unicode's table.
+pub fn is_unseen(char: Char) -> Bool { char > '\u{7f}' and unicode.is_default_ignorable(char) }
 
 pub fn without_unseen(text: Str) -> Text {
   if text.bytes.is_ascii() { return text }

@@ -34,17 +34,14 @@ pub spec fn Finisher.has_sound_stems(self, lattice: Lattice) -> Bool {
   every stem, _ in @completions { stem.is_sound(lattice) }
 }
 
-// Whether a lookup's letters are a stem that may be finished with its typos.
-fn may_finish(lookup: Lookup, lattice: Lattice) -> Bool {
-  Lookup { start, typos } = lookup
+fn Stem.may_be_finished(self, lattice: Lattice) -> Bool {
   end = lattice.letters.size
   lattice.phrase.is_open
-    and lookup.reach(lattice) == end
-    and (end - start > 1 or lattice.is_boundary(start))
-    and (typos == 0 or (typos == 1 and lattice.has_room_for_typo(start, end)))
+    and (end - @start > 1 or lattice.is_boundary(@start))
+    and (@typos == 0 or (@typos == 1 and lattice.has_room_for_typo(@start, end)))
 }
 
-// If a lookup's letters are a stem, keeps the words that go on from what it found.
+// Keeps the words that go on from what a lookup found at the end of the phrase.
 pub fn Finisher.note_stem(
   edit self,
   lookup: Lookup,
@@ -54,10 +51,11 @@ pub fn Finisher.note_stem(
   edit work: Budget,
 ) {
   proved require @has_sound_stems(lattice)
+  proved require lattice.is_unprotected(lookup.start, lattice.letters.size)
   claim @has_sound_stems(lattice) and work.spent >= old work.spent
 
-  if not may_finish(lookup, lattice) { return }
   stem = Stem { start: lookup.start, typos: lookup.typos }
+  if not stem.may_be_finished(lattice) { return }
   ranges = prices.outermost(index.longer_words(near, edit work))
   if not ranges.is_empty() { @completions[stem] = ranges }
 }

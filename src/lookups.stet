@@ -10,10 +10,12 @@ pub data Lookup { start: Size, typos: Size }
 // Returns every lookup, with the cheap and the promising ones first in case the work runs out. At
 // each start, those with fewer typos have to come first, since the first find of a piece is kept.
 pub fn plan(lattice: Lattice) -> List<Lookup> {
-  unknown = lattice.typed_words.filter(typed => not typed.is_listed)
   var lookups = List.filled_by(lattice.letters.size, start => Lookup { start, typos: 0 })
-  for typed in unknown { lookups.push(Lookup { start: typed.start, typos: 1 }) }
-  for typed in unknown {
+  for typed in lattice.typed_words {
+    if not typed.is_listed { lookups.push(Lookup { start: typed.start, typos: 1 }) }
+  }
+
+  for typed in lattice.typed_words {
     if allowed_typos(lattice, typed.start, typed.end) == 2 {
       lookups.push(Lookup { start: typed.start, typos: 2 })
     }
@@ -28,7 +30,7 @@ pub fn plan(lattice: Lattice) -> List<Lookup> {
 }
 
 // Returns the furthest that its pieces can end. Two typos are only for a word by itself.
-pub fn Lookup.reach(self, lattice: Lattice) -> Size {
+fn Lookup.reach(self, lattice: Lattice) -> Size {
   claim lattice.is_unprotected(@start, result)
 
   var last = lattice.owners[@start]
@@ -68,15 +70,20 @@ pub fn Finder.new(lattice: Lattice) -> Finder {
   Finder { placed }
 }
 
-// Adds a lookup's pieces to the lattice. Returns what the trie found, for finishing to go on from.
+// Adds a lookup's pieces to the lattice. If its letters run to the end of the phrase, it returns
+// what the trie found, for finishing to go on from.
 pub fn Finder.look_up(
   edit self,
   lookup: Lookup,
   index: Trie,
   edit lattice: Lattice,
   edit work: Budget,
-) -> Found {
+) -> Found? {
   claim lattice.has_same_letters(old lattice)
+  claim if succeeds and result is not none {
+    lattice.is_unprotected(lookup.start, lattice.letters.size)
+  }
+
   claim every known: Vocabulary {
     if (old lattice).has_true_rests(known) { lattice.has_true_rests(known) }
   }
@@ -85,7 +92,8 @@ pub fn Finder.look_up(
   claim Trie.walk.calls.size + allowed_typos.calls.size <= work.spent_since(old work) + Int(fails)
 
   Lookup { start, typos } = lookup
-  near = index.matches(lattice.letters[start..lookup.reach(lattice)], typos, edit work)
+  reach = lookup.reach(lattice)
+  near = index.matches(lattice.letters[start..reach], typos, edit work)
   for found in near.words {
     work.spend(1)
     (end, word) = (start + found.size, found.word)
@@ -94,5 +102,5 @@ pub fn Finder.look_up(
     }
   }
 
-  near
+  if reach == lattice.letters.size { near } else { none }
 }

@@ -18,10 +18,13 @@ pub fn stands_for(typed: Char, listed: Char) -> Bool {
   if typed == 'Σ' { listed is 'ς' | 'σ' } else { typed == listed }
 }
 
-// Returns the first of the letters that a typed one stands for, and how many there are. The small
-// sigmas are neighbors in Unicode's order.
-pub fn letters_for(typed: Char) -> (Char, Size) {
-  if typed == 'Σ' { ('ς', 2) } else { (typed, 1) }
+// The letters that a typed one stands for are neighbors in Unicode's order, and begin with this.
+pub fn first_letter_for(typed: Char) -> Char {
+  if typed == 'Σ' { 'ς' } else { typed }
+}
+
+pub fn letter_count_for(typed: Char) -> Size {
+  if typed == 'Σ' { 2 } else { 1 }
 }
 
 pub spec fn is_spelling(typed: [Char], listed: [Char]) -> Bool {

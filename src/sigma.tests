@@ -5,7 +5,7 @@ const near_sigma: List<Char> = ['ρ', 'ς', 'σ', 'τ', 's']
 
 test "each way of asking what a typed letter stands for gives the same answer" {
   for typed in near_sigma + ['Σ'] {
-    (first, count) = letters_for(typed)
+    (first, count) = (first_letter_for(typed), letter_count_for(typed))
     expect is_ambiguous("{typed}") == (count > 1)
     for listed in near_sigma {
       expect stands_for(typed, listed) == (0 <= Int(listed) - Int(first) < count)

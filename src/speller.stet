@@ -54,8 +54,10 @@ fn Speller.search(self, typed: Phrase, limit: Size, edit best: List<Candidate>, 
   var finder = Finder(lattice), finisher = Finisher()
   plan = lookups.plan(lattice)
   for at, lookup in plan {
-    near = finder.look_up(lookup, @index, edit lattice, edit work)
-    finisher.note_stem(lookup, near, @index, lattice, edit work)
+    if finder.look_up(lookup, @index, edit lattice, edit work) is some(at_end) {
+      finisher.note_stem(lookup, at_end, @index, lattice, edit work)
+    }
+
     if work.spent >= rank_at or at == plan.size - 1 {
       finisher.finish(@known, @costs, max(limit, max_limit), edit lattice, edit work)
       spent_before = work.spent

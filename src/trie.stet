@@ -50,9 +50,9 @@ fn Trie.children_for(self, node: Node, typed: Char) -> [Node] {
   claim result.size <= 2
 
   children = @children(node)
-  (lowest, count) = sigma.letters_for(typed)
+  lowest = sigma.first_letter_for(typed)
   first = children.partition_point(child => child.letter < lowest)
-  near = children[first..].first_items(count)
+  near = children[first..].first_items(sigma.letter_count_for(typed))
   near[..near.count(child => sigma.stands_for(typed, child.letter))]
 }
 

@@ -1,43 +1,32 @@
-// The text of a suggestion as it's built, a word at a time.
+// The text of a suggestion as it's built, a word at a time, and the gist that it's compared by.
 import unicode
 import ./characters
 import ./sigma
-import ./spans { Span }
 
 pub type Wording {
   pub readonly text: Text = "",
 
-  // The unseen characters in gaps that have a space anyway. They're noted as they're added, since
-  // in `text` a gap's joiner can pass for a new word's last letter.
-  padding: List<Span> = [],
+  // What the gist is read from. It can't be worked out from `text` afterward, where a gap's joiner
+  // can pass for a new word's last letter.
+  with_plain_gaps: Text = "",
 }
 
 pub fn Wording.new() -> Wording { Wording {} }
 
+// Unseen characters make no difference between two words that a space divides anyway.
+fn plain_gap(gap: Str) -> Text {
+  if gap.chars.any(char => char.is_space()) { characters.without_unseen(gap) } else { gap }
+}
+
 pub fn Wording.extended(self, word: Str, gap: Str) -> Wording {
   claim result.text.bytes == @text.bytes + word.bytes + gap.bytes
 
-  var padding = @padding
-  if not gap.bytes.is_ascii() and gap.chars.any(char => char.is_space()) {
-    for (at, char) in unicode.char_indices(gap) {
-      if not characters.is_unseen(char) { continue }
-      start = @text.size + word.size + at
-      padding.push(Span { start, end: start + char.utf8_size() })
-    }
+  Wording {
+    text: "{@text}{word}{gap}",
+    with_plain_gaps: "{@with_plain_gaps}{word}{plain_gap(gap)}",
   }
-
-  Wording { text: "{@text}{word}{gap}", padding }
 }
 
 // Wordings that differ only in their spacing, or in what the plain form ignores, have the same
 // gist.
-pub fn Wording.gist(self) -> Text {
-  var bare = "", done = 0
-  for span in @padding {
-    bare.add(@text[done..span.start])
-    done = span.end
-  }
-
-  bare.add(@text[done..])
-  sigma.phrase_form(unicode.words(bare).join(" "))
-}
+pub fn Wording.gist(self) -> Text { sigma.phrase_form(unicode.words(@with_plain_gaps).join(" ")) }
