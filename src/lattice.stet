@@ -2,6 +2,8 @@
 // and a piece reads a stretch of that row as one word. Any chain of pieces from one end to the
 // other is a candidate, so wrong letters, joins and splits all combine. If the last word is still
 // being typed, the last piece may also read its stretch as just the beginning of a word.
+//
+// A lattice begins with the typed words, and lookups.stet and finishing.stet add the other pieces.
 import ./capitals { Style }
 import ./phrase { Phrase }
 import ./sigma
